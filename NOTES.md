@@ -1,0 +1,27 @@
+# Notes
+
+## Open questions about the spec
+
+- **Which crossing is the "opposite" one?** It's taken to be the one that lets real ribbons slide
+  apart: the pair swaps back with the *same* ribbon on top, so the left one passes over going out
+  and the right one coming back. If the other ribbon goes on top, the two are twisted together,
+  and both crossings stay. The spec could also mean that the second of these cancels.
+- **What does a crossing score?** The spec doesn't say. At one point each, canceling a rival's
+  crossing is worth no more than making your own, so nothing needs protecting. So each team's
+  ribbons are 1 to 4 wide, and passing over a rival scores the rival's width. Passing over a
+  teammate scores nothing, though it still pins.
+- **May a crossing be canceled on the very next move?** Here it can't: the pair that has just
+  swapped rests for one beat. The spec has no such rule, but without it the second team could undo
+  every move and draw 0 to 0, and nobody would ever get a turn in which to pin.
+
+## Rules that must always hold
+
+1. A move swaps the two neighbors that it names, and nobody else. Canceling never changes where
+   the dancers stand.
+2. Two opposite crossings cancel exactly when no crossing between them involves either ribbon. A
+   pinned crossing is never lost, and no pair that could slide apart is left for the count.
+3. The score is what the surviving crossings add up to, and I can count it from the printed braid.
+4. The printed braid leads from where the dancers began to where they stand now.
+5. The teams take turns, get as many moves as each other, and always have a move until the tune
+   ends. A mistyped or refused move costs me nothing.
+6. The computer plays by my rules, and makes the best move that it can see.
