@@ -1,4 +1,4 @@
-const in_order = Ring { dancers: [:r1, :b1, :r2, :b2, :r3, :b3, :r4, :b4] }
+import ./samples { in_order }
 
 test "the ring closes behind the pole" {
   expect in_order.are_neighbors(:b4, :r1) and in_order.are_neighbors(:r1, :b4)

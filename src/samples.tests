@@ -1,0 +1,28 @@
+// Rings and dances that several modules' tests share.
+import ./ribbons { Ribbon }
+import ./ring { Place, Ring }
+import ./weave { Crossing, Weave }
+
+pub const in_order = Ring { dancers: [:r1, :b1, :r2, :b2, :r3, :b3, :r4, :b4] }
+
+pub fn over(top: Ribbon, bottom: Ribbon) -> Crossing { Crossing { over: top, under: bottom } }
+
+pub fn woven(crossings: [Crossing]) -> Weave {
+  var weave = Weave(in_order)
+  for crossing in crossings { weave.cross(crossing) }
+  weave
+}
+
+// A move that's given by place, so that any list of them can be danced.
+pub data Step { place: Place, is_left_over: Bool }
+
+pub fn Step.crossing(self, standing: Ring) -> Crossing {
+  (left, right) = standing.pair_at(@place)
+  if @is_left_over { over(left, right) } else { over(right, left) }
+}
+
+pub fn danced(steps: [Step]) -> Weave {
+  var weave = Weave(in_order)
+  for step in steps { weave.cross(step.crossing(weave.ring)) }
+  weave
+}

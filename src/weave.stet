@@ -1,0 +1,108 @@
+// The crossings that have been danced, less those that have slid apart.
+import ./ribbons { Ribbon, Team }
+import ./ring { Ring }
+
+// Two neighbors swap places, and one's ribbon passes over the other's.
+//
+// A crossing's opposite is the swap back with the same ribbon on top. Since the pair has changed
+// sides by then, the two are mirror images in the braid, but they're equal as values.
+pub data Crossing { over: Ribbon, under: Ribbon }
+
+pub fn Crossing.involves(self, ribbon: Ribbon) -> Bool { @over == ribbon or @under == ribbon }
+
+pub fn Crossing.touches(self, other: Crossing) -> Bool {
+  claim result == [@over, @under].any(ribbon => [other.over, other.under].has(ribbon))
+
+  other.involves(@over) or other.involves(@under)
+}
+
+pub fn Crossing.points_for(self, team: Team) -> Int {
+  if @over.team == team and @under.team != team { @under.width } else { 0 }
+}
+
+// No crossing after the one at `at`, and before `end`, involves either of its ribbons.
+spec fn is_unpinned(crossings: [Crossing], at: Int, end: Int) -> Bool {
+  0 <= at < end <= crossings.size
+    and every between in at + 1..end { not crossings[between].touches(crossings[at]) }
+}
+
+pub type Weave {
+  pub readonly start: Ring,
+  pub readonly ring: Ring,
+  pub readonly crossings: List<Crossing>,
+}
+  // No pair that could slide apart is left in the weave.
+  claim every later in 0..@crossings.size {
+    every earlier in 0..later {
+      if @crossings[earlier] == @crossings[later] { not is_unpinned(@crossings, earlier, later) }
+    }
+  }
+
+pub fn Weave.new(start: Ring) -> Weave {
+  claim result.start == start and result.ring == start and result.crossings.is_empty()
+
+  Weave { start, ring: start, crossings: [] }
+}
+
+// Finds the crossing that this one would cancel.
+pub fn Weave.find_opposite(self, crossing: Crossing) -> Int? {
+  claim if result is some(at) {
+    is_unpinned(@crossings, at, @crossings.size) and @crossings[at] == crossing
+  }
+
+  claim every at in 0..@crossings.size {
+    if @crossings[at] == crossing and is_unpinned(@crossings, at, @crossings.size) { result == at }
+  }
+
+  at = try @crossings.find_last_where(earlier => earlier.touches(crossing))
+  if @crossings[at] == crossing { at } else { none }
+}
+
+pub fn Weave.cross(edit self, crossing: Crossing) {
+  require @ring.are_neighbors(crossing.over, crossing.under)
+
+  // The pair swaps, whether or not anything cancels.
+  claim @ring == (old @ring).swapped(crossing.over, crossing.under) and @start == old @start
+
+  // An unpinned opposite cancels, and takes no other crossing with it. Without one, none is lost.
+  spec before = old @crossings
+  claim every at in 0..before.size {
+    if before[at] == crossing and is_unpinned(before, at, before.size) {
+      @crossings == before[..at] + before[at + 1..]
+    }
+  }
+
+  claim @crossings == before + [crossing] or any at in 0..before.size {
+    before[at] == crossing and is_unpinned(before, at, before.size)
+  }
+
+  if @find_opposite(crossing) is some(at) {
+    _ = @crossings.remove(at)
+  } else {
+    @crossings.push(crossing)
+  }
+
+  @ring = @ring.swapped(crossing.over, crossing.under)
+}
+
+// The crossings that nothing has pinned yet, oldest first.
+pub fn Weave.loose(self) -> List<Crossing> {
+  var loose = List<Crossing>()
+  for at, crossing in @crossings {
+    if @find_opposite(crossing) == at { loose.push(crossing) }
+  }
+
+  loose
+}
+
+pub fn Weave.score(self, team: Team) -> Int {
+  claim result == @crossings.sum(crossing => {
+    if crossing.over.team == team and crossing.under.team != team {
+      crossing.under.width
+    } else {
+      0
+    }
+  })
+
+  @crossings.sum(crossing => crossing.points_for(team))
+}
