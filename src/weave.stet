@@ -26,11 +26,41 @@ spec fn is_unpinned(crossings: [Crossing], at: Int, end: Int) -> Bool {
     and every between in at + 1..end { not crossings[between].touches(crossings[at]) }
 }
 
+// Where the dancers would stand after these crossings alone.
+spec fn replayed(start: Ring, crossings: [Crossing]) -> Ring {
+  last = crossings.last() else return start
+  replayed(start, crossings[..crossings.size - 1]).swapped(last.over, last.under)
+}
+
+// Each crossing is of a pair that the ones before it leave side by side.
+spec fn can_be_danced(start: Ring, crossings: [Crossing]) -> Bool {
+  last = crossings.last() else return true
+  earlier = crossings[..crossings.size - 1]
+  can_be_danced(start, earlier) and replayed(start, earlier).are_neighbors(last.over, last.under)
+}
+
+// Taking out an unpinned crossing swaps its pair back, and disturbs no later crossing.
+proof fn unpinned_slides_out(start: Ring, crossings: [Crossing], at: Int) {
+  require is_unpinned(crossings, at, crossings.size), can_be_danced(start, crossings)
+
+  spec rest = crossings[..at] + crossings[at + 1..]
+  claim can_be_danced(start, rest)
+  claim replayed(start, rest)
+    == replayed(start, crossings).swapped(crossings[at].over, crossings[at].under)
+
+  if at < crossings.size - 1 {
+    unpinned_slides_out(start, crossings[..crossings.size - 1], at)
+  }
+}
+
 pub type Weave {
   pub readonly start: Ring,
   pub readonly ring: Ring,
   pub readonly crossings: List<Crossing>,
 }
+  // The surviving crossings are a dance of their own, which ends where the dancers really stand.
+  claim can_be_danced(@start, @crossings) and replayed(@start, @crossings) == @ring
+
   // No pair that could slide apart is left in the weave.
   claim every later in 0..@crossings.size {
     every earlier in 0..later {
@@ -77,6 +107,7 @@ pub fn Weave.cross(edit self, crossing: Crossing) {
   }
 
   if @find_opposite(crossing) is some(at) {
+    proof unpinned_slides_out(@start, @crossings, at)
     _ = @crossings.remove(at)
   } else {
     @crossings.push(crossing)
