@@ -28,6 +28,15 @@ pub fn Ring.pair_at(self, place: Place) -> (Ribbon, Ribbon) {
   (@dancers[place], @dancers[next_place(place)])
 }
 
+// Finds the place of whichever of two neighbors comes first, going clockwise.
+pub fn Ring.find_pair(self, a: Ribbon, b: Ribbon) -> Place? {
+  for place in 0..places {
+    if @pair_at(place) == (a, b) or @pair_at(place) == (b, a) { return place }
+  }
+
+  none
+}
+
 pub fn Ring.are_neighbors(self, a: Ribbon, b: Ribbon) -> Bool {
   claim result == any i in 0..places {
     any j in 0..places {
@@ -35,7 +44,7 @@ pub fn Ring.are_neighbors(self, a: Ribbon, b: Ribbon) -> Bool {
     }
   }
 
-  any place in 0..places { @pair_at(place) == (a, b) or @pair_at(place) == (b, a) }
+  @find_pair(a, b) is not none
 }
 
 pub fn Ring.swapped(self, a: Ribbon, b: Ribbon) -> Ring {

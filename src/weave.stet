@@ -20,6 +20,16 @@ pub fn Crossing.points_for(self, team: Team) -> Int {
   if @over.team == team and @under.team != team { @under.width } else { 0 }
 }
 
+pub Crossing is Shown {
+  fn text(self) -> Text { "{@over.label} over {@under.label}" }
+}
+
+// Says who scores what, as in "R1 over B4: Red 4".
+pub fn Crossing.with_points(self) -> Text {
+  points = @points_for(@over.team)
+  if points == 0 { "{self}: no points" } else { "{self}: {@over.team.title} {points}" }
+}
+
 // No crossing after the one at `at`, and before `end`, involves either of its ribbons.
 spec fn is_unpinned(crossings: [Crossing], at: Int, end: Int) -> Bool {
   0 <= at < end <= crossings.size

@@ -1,0 +1,54 @@
+import ./samples { Step, danced, over, woven }
+
+test "crossings share a tier until they share a ribbon, and one at the slit shows on both edges" {
+  weave = woven([over(:r1, :b4), over(:r2, :b1), over(:b3, :r3), over(:b4, :r2), over(:r1, :r4)])
+  expect picture(weave) == [
+    `   R1  B1  R2  B2  R3  B3  R4  B4`,
+    `  /     \ /    :    \ /    |    \     R2 over B1: Red 1`,
+    ` /       /     :     /     |     /    B3 over R3: Blue 3`,
+    `  \     / \    :    / \    |    /     R1 over B4: Red 4`,
+    `   B4  R2  B1  B2  B3  R3  R4  R1`,
+    `    \ /    :   :   :   |    \ /       B4 over R2: Blue 2`,
+    `     \     :   :   :   |     /        R1 over R4: no points`,
+    `    / \    :   :   :   |    / \`,
+    `   R2  B4  B1  B2  B3  R3  R1  R4`,
+    "",
+    `Red: 1 + 4 = 5`,
+    `Blue: 3 + 2 = 5`,
+  ]
+}
+
+test "a weave that has all slid apart is just the dancers" {
+  expect picture(woven([over(:r1, :b1), over(:r1, :b1)]))
+    == ["   R1  B1  R2  B2  R3  B3  R4  B4", "", "Red: 0", "Blue: 0"]
+}
+
+fn names_in(line: Str) -> List<Text> { line.words().list().first_items(8).map(word => copy word) }
+
+// Reads the picture as a player would, by the top line and the slant in the middle of each
+// crossing.
+test "the score and the ring can be read from the strokes alone" (steps: List<Step>) {
+  weave = danced(steps)
+  lines = picture(weave)
+  var standing = names_in(lines[0]), red = 0, blue = 0, seen = 0
+  for top in 1..lines.size - 3 by 4 {
+    for left in 0..8 {
+      right = (left + 1) % 8
+      slant = lines[top + 1].get(4 * left + 5) else ' '
+      if slant == ' ' { continue }
+      expect slant is '/' | '\\'
+      (above, below) = if slant == '\\' { (left, right) } else { (right, left) }
+      points = Int(standing[below][1] - '0')
+      if standing[above][0] == 'R' and standing[below][0] == 'B' { red += points }
+      if standing[above][0] == 'B' and standing[below][0] == 'R' { blue += points }
+      standing.swap(left, right)
+      seen += 1
+    }
+
+    expect names_in(lines[top + 3]) == standing
+  }
+
+  expect seen == weave.crossings.size
+  expect standing == weave.ring.dancers.map(dancer => copy dancer.label)
+  expect lines[lines.size - 2].ends_with(" {red}") and lines[lines.size - 1].ends_with(" {blue}")
+}
