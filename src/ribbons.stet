@@ -5,6 +5,11 @@ pub table Team | title: Str {
   blue         | "Blue"
 }
 
+pub table rival(team: Team) -> Team {
+  :red  => :blue
+  :blue => :red
+}
+
 pub table Ribbon | team: Team | width: Int | label: Str {
   r1             | :red       | 1          | "R1"
   r2             | :red       | 2          | "R2"

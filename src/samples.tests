@@ -1,4 +1,5 @@
 // Rings and dances that several modules' tests share.
+import ./game { Beats, Game }
 import ./ribbons { Ribbon }
 import ./ring { Place, Ring }
 import ./weave { Crossing, Weave }
@@ -25,4 +26,10 @@ pub fn danced(steps: [Step]) -> Weave {
   var weave = Weave(in_order)
   for step in steps { weave.cross(step.crossing(weave.ring)) }
   weave
+}
+
+pub fn game_after(moves: [Crossing], beats: Beats = 16) -> Game {
+  var played = Game(in_order, beats)
+  for move in moves { played.dance(move) }
+  played
 }

@@ -10,6 +10,10 @@ pub data Crossing { over: Ribbon, under: Ribbon }
 
 pub fn Crossing.involves(self, ribbon: Ribbon) -> Bool { @over == ribbon or @under == ribbon }
 
+pub fn Crossing.is_same_pair(self, other: Crossing) -> Bool {
+  other.involves(@over) and other.involves(@under)
+}
+
 pub fn Crossing.touches(self, other: Crossing) -> Bool {
   claim result == [@over, @under].any(ribbon => [other.over, other.under].has(ribbon))
 

@@ -1,0 +1,87 @@
+// The duel: whose turn it is, which moves are allowed, and who wins.
+import ./ribbons { Team, rival }
+import ./ring { Ring, places }
+import ./weave { Crossing, Weave }
+
+// The length of the tune. Each beat is one move.
+pub type Beats = Int
+  where it > 0 and it % 2 == 0, "must be even and at least 2, so that both teams get as many moves"
+
+pub type Refusal = tune_ended | not_neighbors | resting
+
+pub type Game {
+  pub readonly weave: Weave,
+  pub readonly beats: Beats,
+  pub readonly beats_danced: Int,
+  pub readonly last_move: Crossing?,
+}
+  claim 0 <= @beats_danced <= @beats
+
+pub fn Game.new(start: Ring, beats: Beats) -> Game {
+  Game { weave: Weave(start), beats, beats_danced: 0, last_move: none }
+}
+
+pub fn Game.is_over(self) -> Bool { @beats_danced == @beats }
+
+pub fn Game.turn(self) -> Team {
+  if @beats_danced % 2 == 0 { :red } else { :blue }
+}
+
+pub fn Game.refusal(self, move: Crossing) -> Refusal? {
+  if @is_over() { return :tune_ended }
+  if not @weave.ring.are_neighbors(move.over, move.under) { return :not_neighbors }
+  if @last_move is some(last) and move.is_same_pair(last) { return :resting }
+  none
+}
+
+pub fn Game.moves(self) -> List<Crossing> {
+  // The list has every move that's allowed and no other, and nobody is ever stuck.
+  claim every move: Crossing { result.has(move) == (@refusal(move) is none) }
+  claim result.is_empty() == @is_over()
+
+  var moves = List<Crossing>()
+  for place in 0..places {
+    (left, right) = @weave.ring.pair_at(place)
+    moves.push(Crossing { over: left, under: right })
+    moves.push(Crossing { over: right, under: left })
+  }
+
+  moves.retain(move => @refusal(move) is none)
+  moves
+}
+
+pub fn Game.dance(edit self, move: Crossing) {
+  // Any two neighbors may swap while the tune lasts, unless they've only just swapped.
+  spec is_repeat = (old @last_move) is some(last)
+    and (move == last or (move.over == last.under and move.under == last.over))
+  claim succeeds
+    == (old @beats_danced < @beats
+      and (old @weave).ring.are_neighbors(move.over, move.under)
+      and not is_repeat)
+
+  claim if fails { identical(self, old self) }
+  claim if succeeds {
+    @weave.ring == (old @weave).ring.swapped(move.over, move.under)
+      and @last_move == move
+      and @beats_danced == old @beats_danced + 1
+      and @beats == old @beats
+      and @turn() != (old self).turn()
+  }
+
+  if @refusal(move) is some(reason) { fail reason }
+  @weave.cross(move)
+  @last_move = move
+  @beats_danced += 1
+}
+
+// How far this team is ahead, which is negative if it's behind.
+pub fn Game.lead(self, team: Team) -> Int { @weave.score(team) - @weave.score(rival(team)) }
+
+// The team with more points, or none if they're level.
+pub fn Game.leader(self) -> Team? {
+  claim (result == :red) == (@weave.score(:red) > @weave.score(:blue))
+  claim (result == :blue) == (@weave.score(:blue) > @weave.score(:red))
+
+  red_lead = @lead(:red)
+  if red_lead > 0 { :red } else if red_lead < 0 { :blue } else { none }
+}
