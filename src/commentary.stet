@@ -1,0 +1,81 @@
+// What the players are told as the game goes on.
+import ./braid
+import ./game { Game, Refusal }
+import ./weave { Crossing }
+
+const ring_width = 25
+
+fn listed(crossings: [Crossing]) -> Text { crossings.map(crossing => "{crossing}").join(" and ") }
+
+// The score, the ring, and beside it the crossings that could still slide apart.
+pub fn board(game: Game) -> List<Text> {
+  var panel = List<Text>()
+  loose = game.weave.loose()
+  panel.push(if loose.is_empty() { "Nothing is loose." } else { "Loose:" })
+  for crossing in loose { panel.push("  {crossing.with_points()}") }
+  if game.last_move is some(last) {
+    panel.push("Resting: {last.over.label} with {last.under.label}")
+  }
+
+  // The panel fits beside the ring, since no two loose crossings share a ribbon.
+  var lines = game.weave.ring.picture()
+  for at, entry in panel { lines[at] = lines[at].pad_end(ring_width) + entry }
+
+  score = "Red {game.weave.score(:red)}, Blue {game.weave.score(:blue)}"
+  lines.insert(0, "Beat {game.beats_danced + 1} of {game.beats}: {score}")
+  lines
+}
+
+// Says what a move would do: what it scores or cancels, and what it pins or frees.
+pub fn effect(game: Game, move: Crossing) -> Text {
+  var after = game.weave
+  after.cross(move)
+  was_loose = game.weave.loose()
+  now_loose = after.loose()
+  team = move.over.team
+  points = move.points_for(team)
+
+  if game.weave.find_opposite(move) is none {
+    pinned = was_loose.filter(crossing => not now_loose.has(crossing))
+    scored = if points == 0 { "scores nothing" } else { "scores {points} for {team.title}" }
+    return if pinned.is_empty() {
+      "{move} {scored}."
+    } else {
+      "{move} {scored}, and pins {listed(pinned)}."
+    }
+  }
+
+  freed = now_loose.filter(crossing => not was_loose.has(crossing))
+  cost = if points == 0 { "" } else { " {team.title} loses {points}." }
+  loosened = if freed.is_empty() { "" } else { " That loosens {listed(freed)}." }
+  "{move} again: the two crossings slide apart!{cost}{loosened}"
+}
+
+pub fn refused(move: Crossing, reason: Refusal) -> Text {
+  pair = "{move.over.label} and {move.under.label}"
+  match reason {
+    :tune_ended => "The tune has ended."
+    :not_neighbors => "{pair} aren't neighbors."
+    :resting => "{pair} have only just swapped, so they can't swap again on this beat."
+  }
+}
+
+// The surviving braid and the count. A game that was cut short has no winner.
+pub fn ending(game: Game) -> List<Text> {
+  var lines = braid.picture(game.weave)
+  if not game.is_over() {
+    lines.insert(
+      0,
+      "The dance stops after {game.beats_danced} of {game.beats} beats. The braid so far:",
+    )
+    return lines
+  }
+
+  lines.insert(0, "The tune ends. The surviving braid, from the top of the pole:")
+  lines.push(match game.leader() {
+    some(team) => "{team.title} wins by {game.lead(team)}."
+    none => "It's a draw."
+  })
+
+  lines
+}
