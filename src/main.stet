@@ -1,14 +1,18 @@
 // The command line of Over and Under the Maypole.
 import cli
+import io
 import random
+import ./game { Beats, Game }
 import ./ring
+import ./session
 
 // Over and Under the Maypole, a weaving duel.
 data Options {
-  seed: Int?,  // deal the same ring again
+  beats: Beats = 16,  // the length of the tune, in moves
+  seed: Int?,         // deal the same ring again
 }
 
-Options is cli.Cli { seed as "--seed N" }
+Options is cli.Cli { beats as "--beats N", seed as "--seed N" }
 
 // A fresh seed is short, so that it's easy to type again.
 const fresh_seeds = 1_000_000
@@ -17,7 +21,10 @@ fn main() -> u8 {
   options = cli.read<Options>("maypole") catch e { return cli.report(e) }
   seed = options.seed else Random.below(fresh_seeds)
   var rng = random.new(seed)
-  Console.print("Over and Under the Maypole (seed {seed})")
-  for line in ring.deal(edit rng).picture() { Console.print(line) }
+  Console.print("Over and Under the Maypole (seed {seed})\n")
+  session.play(Game(ring.deal(edit rng), options.beats)) catch e {
+    return io.report(1, "maypole: {e}")
+  }
+
   0
 }

@@ -11,3 +11,75 @@ test "the seed that's printed deals the same ring again" with scenarios {
     expect run_command("--seed {seed}") == first
   })
 }
+
+// Seed 1 deals R1 B4 R4 B1 R2 B3 R3 B2.
+const two_people = "--seed 1"
+
+test "two people play a game in which a loose crossing is lost and a pinned one is kept"
+    with scenarios {
+  with_tool(() => {
+    played = run_command("{two_people} --beats 4", input: "r1 b4\nB1 over R2\nb1 under b3\nr1 b4")
+    expect played.exit_code == 0 and played.stderr == ""
+    expect played.stdout.ends_with("""
+      Blue calls: R1 over B4 again: the two crossings slide apart! Red loses 4.
+
+      The tune ends. The surviving braid, from the top of the pole:
+         R1  B4  R4  B1  R2  B3  R3  B2
+         |   :   |    \\ /    :   |   :      B1 over R2: Blue 2
+         |   :   |     \\     :   |   :
+         |   :   |    / \\    :   |   :
+         R1  B4  R4  R2  B1  B3  R3  B2
+         |   :   |   |    \\ /    |   :      B3 over B1: no points
+         |   :   |   |     /     |   :
+         |   :   |   |    / \\    |   :
+         R1  B4  R4  R2  B3  B1  R3  B2
+
+      Red: 0
+      Blue: 2
+      Blue wins by 2.
+
+      """)
+  })
+}
+
+table Aside | line: Str | reply: Str {
+  nonsense  | "jig"     | "Type a move such as"
+  blank     | ""        | "Type a move such as"
+  far_apart | "r1 r2"   | "R1 and R2 aren't neighbors."
+  resting   | "b4 r1"   | "B4 and R1 have only just swapped"
+  moves     | "moves"   | "  R4 over R1 scores nothing, and pins R1 over B4."
+  braid     | "braid"   | "   R1  B4  R4  B1  R2  B3  R3  B2"
+  help      | "help"    | "Each dancer holds a ribbon."
+}
+
+test "a question or a mistake gets an answer, and doesn't cost the beat" with scenarios {
+  aside = each(Aside.all)
+  with_tool(() => {
+    played = run_command("{two_people} --beats 2", input: "r1 b4\n{aside.line}\nb1 r2\n")
+    [_, answer, rest] = played.stdout.split_text("Your move, Blue.\n").list() else {
+      panic("Blue should be asked twice")
+    }
+
+    expect answer.contains(aside.reply)
+    expect rest.ends_with("Red: 4\nBlue: 2\nRed wins by 2.\n")
+  })
+}
+
+test "quitting, or the end of the input, shows the braid so far" with scenarios {
+  input = each("r1 b4\n", "r1 b4\nquit\nb1 r2\n")
+  with_tool(() => {
+    played = run_command("{two_people} --beats 2", input: input)
+    expect played.exit_code == 0 and played.stdout.contains("The dance stops after 1 of 2 beats.")
+    expect played.stdout.ends_with("Red: 4\nBlue: 0\n")
+  })
+}
+
+test "a tune has to give both teams as many moves" with scenarios {
+  beats = each(0, 3, -2)
+  with_tool(() => {
+    refused = run_command("--beats {beats}")
+    expect refused.exit_code == 2
+      and refused.stdout == ""
+      and refused.stderr.contains("must be even")
+  })
+}

@@ -1,0 +1,42 @@
+// What a player can type.
+import ./ribbons { Ribbon }
+import ./weave { Crossing }
+
+pub type Command = dance(Crossing) | moves | braid | help | quit
+
+pub const reminder = "Type a move such as \"R1 over B2\", or moves, braid, help or quit."
+
+pub const help = """
+  Each dancer holds a ribbon. R3 is Red's ribbon of width 3, and B1 is Blue's of width 1.
+  On your beat, swap any two neighbors, of either team, and say who passes over.
+
+  Scoring     A ribbon that passes over a rival scores the rival's width.
+  Unraveling  A new crossing is loose. If the pair swaps back with the same ribbon on
+              top, both crossings slide apart, and the points are lost.
+  Pinning     A crossing is pinned once either of its ribbons makes any other crossing.
+              If that pin is unraveled, it comes loose again.
+  Resting     A pair that has just swapped can't swap again on the next beat.
+  Winning     When the tune ends, the surviving crossings are counted, loose or pinned.
+
+  R1 over B2  swap these two, with R1 on top (or type "r1 b2", or "B2 under R1")
+  moves       list your moves, and what each would do
+  braid       draw the braid so far
+  help        show this again
+  quit        stop the dance
+  """
+
+fn crossing(over: Str, under: Str) -> Command? {
+  :dance(Crossing { over: try Ribbon.from_name(over), under: try Ribbon.from_name(under) })
+}
+
+pub fn parse(line: [u8]) -> Command? {
+  text = (try line.utf8()).lower_ascii()
+  match text.words().list() {
+    [over, under] | [over, "over", under] | [under, "under", over] => crossing(over, under)
+    ["moves"] => :moves
+    ["braid"] => :braid
+    ["help"] | ["?"] => :help
+    ["quit"] => :quit
+    else => none
+  }
+}
