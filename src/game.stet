@@ -68,6 +68,12 @@ pub fn Game.dance(edit self, move: Crossing) {
       and @turn() != (old self).turn()
   }
 
+  // The computer plans with `gain`, so that has to agree with the real score.
+  spec mover = (old self).turn()
+  claim if succeeds {
+    @lead(mover) == (old self).lead(mover) + (old self).gain(move)
+  }
+
   if @refusal(move) is some(reason) { fail reason }
   @weave.cross(move)
   @last_move = move
@@ -76,6 +82,12 @@ pub fn Game.dance(edit self, move: Crossing) {
 
 // How far this team is ahead, which is negative if it's behind.
 pub fn Game.lead(self, team: Team) -> Int { @weave.score(team) - @weave.score(rival(team)) }
+
+// How much a move would add to the lead of the team whose turn it is.
+pub fn Game.gain(self, move: Crossing) -> Int {
+  worth = move.points_for(@turn()) - move.points_for(rival(@turn()))
+  if @weave.find_opposite(move) is none { worth } else { -worth }
+}
 
 // The team with more points, or none if they're level.
 pub fn Game.leader(self) -> Team? {

@@ -20,6 +20,8 @@ pub fn deal(edit rng: random.Rng) -> Ring {
   var red: [Ribbon; 4] = [:r1, :r2, :r3, :r4], blue: [Ribbon; 4] = [:b1, :b2, :b3, :b4]
   rng.shuffle(edit red)
   rng.shuffle(edit blue)
+
+  // allow(slow-guard): the ring is dealt once, and has only eight places.
   Ring { dancers: [red[0], blue[0], red[1], blue[1], red[2], blue[2], red[3], blue[3]] }
 }
 

@@ -1,0 +1,84 @@
+import ./game { Beats }
+import ./ribbons { Ribbon, Team }
+import ./ring
+import ./samples { game_after, over }
+
+fn after(take game: Game, move: Crossing) -> Game {
+  game.dance(move)
+  game
+}
+
+// The lead that `team` has after `depth` beats of best play. This tries every pair of ribbons,
+// prunes nothing, and counts the real score.
+fn minimax(game: Game, team: Team, depth: Int) -> Int {
+  if depth == 0 or game.is_over() { return game.lead(team) }
+  var leads = List<Int>()
+  for top in Ribbon.all {
+    for bottom in Ribbon.all {
+      if game.refusal(over(top, bottom)) is none {
+        leads.push(minimax(after(game, over(top, bottom)), team, depth - 1))
+      }
+    }
+  }
+
+  (if game.turn() == team { leads.max() } else { leads.min() }) else panic("no move")
+}
+
+fn random_game(edit rng: random.Rng, beats: Beats, beats_left: Int) -> Game {
+  var game = Game(ring.deal(edit rng), beats)
+  for _ in 0..beats - beats_left { game.dance(rng.choice(game.moves()) else panic("no move")) }
+  game
+}
+
+fn expect_best_move(seed: Int, level: Level, beats_left: Int) {
+  var rng = random.new(seed)
+  game = random_game(edit rng, 12, beats_left)
+  move = choose(game, level, edit rng)
+  expect minimax(after(game, move), game.turn(), level.lookahead - 1)
+    == minimax(game, game.turn(), level.lookahead)
+}
+
+test "the search's move is as good as any that a full search finds" {
+  set_time_limit(120s)
+  level = each(Level.easy, Level.steady)
+  for seed in 0..24 { expect_best_move(seed, level, seed % 12 + 1) }
+}
+
+test "the search doesn't look past the end of the tune" {
+  set_time_limit(120s)
+  for seed in 0..20 { expect_best_move(seed, :sharp, seed % 5 + 1) }
+}
+
+test "it unravels a crossing that's worth more than any that it could make" {
+  game = game_after([over(:r1, :b4), over(:b3, :r3), over(:r2, :b2)], beats: 4)
+  var rng = random.new(each(0..10))
+  expect choose(game, each(Level.all), edit rng) == over(:r1, :b4)
+}
+
+// Red could gain 3 at once, but takes 2 with a move that also pins its own loose R4 over B3.
+test "it gives up a point to pin a crossing" {
+  game = game_after([over(:r1, :b4), over(:b2, :r3), over(:r4, :b3), over(:r1, :b4)], beats: 6)
+  var rng = random.new(each(0..10))
+  expect choose(game, each(Level.steady, Level.sharp), edit rng) == over(:r4, :b2)
+  expect game.gain(over(:r4, :b2)) == 2 and game.gain(choose(game, :easy, edit rng)) == 3
+}
+
+// Red's lead at the end of a game between two computers.
+fn duel(seed: Int, red: Level, blue: Level) -> Int {
+  var rng = random.new(seed)
+  var game = Game(ring.deal(edit rng), 16)
+  while not game.is_over() {
+    game.dance(choose(game, if game.turn() == :red { red } else { blue }, edit rng))
+  }
+
+  game.lead(:red)
+}
+
+test "looking ahead wins, over both sides of the same rings" {
+  var total = 0
+  for seed in 0..10 {
+    total += duel(seed, :steady, :easy) - duel(seed, :easy, :steady)
+  }
+
+  expect total >= 20
+}
