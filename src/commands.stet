@@ -2,9 +2,9 @@
 import ./ribbons { Ribbon }
 import ./weave { Crossing }
 
-pub type Command = dance(Crossing) | moves | braid | help | quit
+pub type Command = dance(Crossing) | moves | hint | braid | help | quit
 
-pub const reminder = "Type a move such as \"R1 over B2\", or moves, braid, help or quit."
+pub const reminder = "Type a move such as \"R1 over B2\", or moves, hint, braid, help or quit."
 
 pub const help = """
   Each dancer holds a ribbon. R3 is Red's ribbon of width 3, and B1 is Blue's of width 1.
@@ -20,6 +20,7 @@ pub const help = """
 
   R1 over B2  swap these two, with R1 on top (or type "r1 b2", or "B2 under R1")
   moves       list your moves, and what each would do
+  hint        ask what the sharpest computer would do
   braid       draw the braid so far
   help        show this again
   quit        stop the dance
@@ -34,6 +35,7 @@ pub fn parse(line: [u8]) -> Command? {
   match text.words().list() {
     [over, under] | [over, "over", under] | [under, "under", over] => crossing(over, under)
     ["moves"] => :moves
+    ["hint"] => :hint
     ["braid"] => :braid
     ["help"] | ["?"] => :help
     ["quit"] => :quit

@@ -4,15 +4,19 @@ import io
 import random
 import ./game { Beats, Game }
 import ./ring
-import ./session
+import ./session { Player }
 
 // Over and Under the Maypole, a weaving duel.
 data Options {
-  beats: Beats = 16,  // the length of the tune, in moves
-  seed: Int?,         // deal the same ring again
+  red: Player = :steady,  // who plays Red, which leads
+  blue: Player = :human,  // who plays Blue, which has the last move
+  beats: Beats = 16,      // the length of the tune, in moves
+  seed: Int?,             // get the same ring and the same replies again
 }
 
-Options is cli.Cli { beats as "--beats N", seed as "--seed N" }
+Options is cli.Cli {
+  red as "--red", blue as "--blue", beats as "--beats N", seed as "--seed N"
+}
 
 // A fresh seed is short, so that it's easy to type again.
 const fresh_seeds = 1_000_000
@@ -21,8 +25,10 @@ fn main() -> u8 {
   options = cli.read<Options>("maypole") catch e { return cli.report(e) }
   seed = options.seed else Random.below(fresh_seeds)
   var rng = random.new(seed)
-  Console.print("Over and Under the Maypole (seed {seed})\n")
-  session.play(Game(ring.deal(edit rng), options.beats)) catch e {
+  Console.print("Over and Under the Maypole (seed {seed})")
+  Console.print("Red ({options.red.name}) against Blue ({options.blue.name})")
+  game = Game(ring.deal(edit rng), options.beats)
+  session.play(game, options.red, options.blue, edit rng) catch e {
     return io.report(1, "maypole: {e}")
   }
 

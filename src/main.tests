@@ -1,5 +1,5 @@
 // These tests run the real main on a simulated machine.
-import server/scenarios { run_command }
+import server/scenarios { becomes_true, run_command, start_command }
 
 fn with_tool(scene: fn()) { scenarios.run(main, autostart: false, scene) }
 
@@ -13,7 +13,7 @@ test "the seed that's printed deals the same ring again" with scenarios {
 }
 
 // Seed 1 deals R1 B4 R4 B1 R2 B3 R3 B2.
-const two_people = "--seed 1"
+const two_people = "--seed 1 --red human"
 
 test "two people play a game in which a loose crossing is lost and a pinned one is kept"
     with scenarios {
@@ -48,6 +48,7 @@ table Aside | line: Str | reply: Str {
   far_apart | "r1 r2"   | "R1 and R2 aren't neighbors."
   resting   | "b4 r1"   | "B4 and R1 have only just swapped"
   moves     | "moves"   | "  R4 over R1 scores nothing, and pins R1 over B4."
+  hint      | "hint"    | "Hint: "
   braid     | "braid"   | "   R1  B4  R4  B1  R2  B3  R3  B2"
   help      | "help"    | "Each dancer holds a ribbon."
 }
@@ -81,5 +82,36 @@ test "a tune has to give both teams as many moves" with scenarios {
     expect refused.exit_code == 2
       and refused.stdout == ""
       and refused.stderr.contains("must be even")
+  })
+}
+
+test "two computers play the whole tune without any input" with scenarios {
+  with_tool(() => {
+    played = run_command("--red easy --blue steady --seed 7")
+    expect played.exit_code == 0 and played.stdout.contains("The tune ends.")
+    expect played.stdout.count("Red calls: ") == 8 and played.stdout.count("Blue calls: ") == 8
+    expect not played.stdout.contains("Your move")
+  })
+}
+
+test "the computer's move is shown before the game waits for the person's" with scenarios {
+  with_tool(() => {
+    process = start_command("--seed 1", has_terminal: true)
+    expect becomes_true(1s, () => process.terminal_output().contains("Your move, Blue."))
+    expect process.terminal_output().count("Red calls: ") == 1
+    process.type_text("quit\n")
+    expect process.wait_for_exit(1s) == 0
+  })
+}
+
+test "asking for a hint doesn't change the computer's replies" with scenarios {
+  arguments = "--red human --blue easy --beats 4 --seed {each(0..6)}"
+  with_tool(() => {
+    hinted = run_command(arguments, input: "hint\n").stdout.lines()
+    advice = hinted.first_where(line => line.starts_with("Hint: ")) else panic("no hint")
+    move = advice.trim_prefix("Hint: ").first_bytes("R1 over B1".size)
+    plain = run_command(arguments, input: "{move}\n").stdout.cut_text("Red calls: ").1
+    expect plain is not none
+    expect run_command(arguments, input: "hint\n{move}\n").stdout.cut_text("Red calls: ").1 == plain
   })
 }
