@@ -28,6 +28,8 @@ pub fn board(game: Game) -> List<Text> {
 
 // Says what a move would do: what it scores or cancels, and what it pins or frees.
 pub fn effect(game: Game, move: Crossing) -> Text {
+  require game.weave.ring.are_neighbors(move.over, move.under)
+
   var after = game.weave
   after.cross(move)
   was_loose = game.weave.loose()
@@ -60,9 +62,19 @@ pub fn refused(move: Crossing, reason: Refusal) -> Text {
   }
 }
 
+pub fn braid_with_key(game: Game) -> List<Text> {
+  key: List<Text> = [
+    "Red ribbons are | and Blue are :. The middle stroke of a crossing is the ribbon on top.",
+    "The left and right edges join behind the pole.",
+    "",
+  ]
+
+  key + braid.picture(game.weave)
+}
+
 // The surviving braid and the count. A game that was cut short has no winner.
 pub fn ending(game: Game) -> List<Text> {
-  var lines = braid.picture(game.weave)
+  var lines = braid_with_key(game)
   if not game.is_over() {
     lines.insert(
       0,

@@ -24,6 +24,9 @@ test "two people play a game in which a loose crossing is lost and a pinned one 
       Blue calls: R1 over B4 again: the two crossings slide apart! Red loses 4.
 
       The tune ends. The surviving braid, from the top of the pole:
+      Red ribbons are | and Blue are :. The middle stroke of a crossing is the ribbon on top.
+      The left and right edges join behind the pole.
+
          R1  B4  R4  B1  R2  B3  R3  B2
          |   :   |    \\ /    :   |   :      B1 over R2: Blue 2
          |   :   |     \\     :   |   :

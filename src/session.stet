@@ -1,7 +1,6 @@
 // Plays one game on standard input and output.
 import io
 import random
-import ./braid
 import ./commands { Command }
 import ./commentary
 import ./computer { Level }
@@ -42,7 +41,7 @@ fn ask_for_move(game: Game, edit input: io.Reader) -> Crossing? {
       }
       :moves => for move in game.moves() { Console.print("  {commentary.effect(game, move)}") }
       :hint => Console.print(hint(game))
-      :braid => print_lines(braid.picture(game.weave))
+      :braid => print_lines(commentary.braid_with_key(game))
       :help => Console.print(commands.help)
       :quit => return none
     }
