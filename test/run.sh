@@ -1,6 +1,53 @@
 #!/bin/sh
-# Runs the built program, $PROGRAM, in an empty folder.
+# Plays the built program, $PROGRAM, in an empty folder.
 set -eu
 
+fail() {
+  echo "$1"
+  exit 1
+}
+
+# Adds up the crossings that are listed beside the final braid, and compares that with the result.
+recount() {
+  expected=$(awk '
+    /^The tune ends/ { counting = 1 }
+    counting && match($0, /[RB][1-4] over [RB][1-4]/) {
+      top = substr($0, RSTART, 1)
+      if (top != substr($0, RSTART + 8, 1)) points[top] += substr($0, RSTART + 9, 1)
+    }
+    END {
+      lead = points["R"] - points["B"]
+      if (lead > 0) print "Red wins by " lead "."
+      else if (lead < 0) print "Blue wins by " (-lead) "."
+      else print "It\047s a draw."
+    }' "$1")
+  [ "$(tail -n 1 "$1")" = "$expected" ] || fail "$1 should end with: $expected"
+}
+
 "$PROGRAM" --help | grep -q usage
-"$PROGRAM" --seed 1 | grep -qF '(seed 1)'
+
+# A player on a pipe answers each prompt only once it has arrived, and takes every hint.
+mkfifo answers
+timeout 60 "$PROGRAM" --seed 3 < answers | {
+  exec 3> answers
+  answer=hint
+  while IFS= read -r line; do
+    printf '%s\n' "$line"
+    case $line in
+      'Hint: '*) answer=$(echo "$line" | cut -d ' ' -f 2-4) ;;
+      'Your move, Blue.')
+        echo "$answer" >&3
+        answer=hint
+        ;;
+    esac
+  done
+} > hinted
+[ "$(grep -c '^Blue calls: ' hinted)" = 8 ] || fail "Blue should have made 8 moves"
+recount hinted
+
+"$PROGRAM" --red steady --blue easy --beats 2000 --seed 1 > long
+recount long
+
+# A huge line that isn't text is just another mistake.
+head -c 10000000 /dev/zero | tr '\0' '\377' | "$PROGRAM" --seed 1 > garbled
+grep -q '^Type a move' garbled || fail "a garbled line should get a reminder"
