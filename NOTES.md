@@ -25,3 +25,14 @@
 5. The teams take turns, get as many moves as each other, and always have a move until the tune
    ends. A mistyped or refused move costs me nothing.
 6. The computer plays by my rules, and makes the best move that it can see.
+
+## Other rules
+
+- The teams begin standing alternately, each in a random order. The seed is printed, and the same
+  seed and moves give the same game, whatever hints are asked for.
+- Red leads. Blue's last move is a small advantage, so that's the person's team by default.
+- Points go to the team whose ribbon is on top, whoever called the move.
+- A pair rests after a swap that cancels, too. Either of them may still swap with someone else.
+- Loose crossings count at the end if nobody has canceled them. Equal scores are a draw.
+- Quitting, or the end of the input, prints the braid so far, names no winner and exits with 0.
+  Input that can't be read exits with 1, and a wrong option with 2.
