@@ -1,5 +1,4 @@
 // Where the dancers stand around the maypole.
-import arrays
 import random
 import ./ribbons { Ribbon }
 
@@ -65,14 +64,14 @@ pub fn Ring.swapped(self, a: Ribbon, b: Ribbon) -> Ring {
 }
 
 pub fn Ring.picture(self) -> List<Text> {
-  [a, b, c, d, e, f, g, h] = arrays.map(@dancers, dancer => dancer.label)
+  [a, b, c, d, e, f, g, h] = @dancers
   [
-    "      {a} --- {b}",
+    "      {a.label} --- {b.label}",
     "    /           \\",
-    "  {h}      *      {c}",
+    "  {h.label}      *      {c.label}",
     "   |     /|\\     |",
-    "  {g}      |      {d}",
+    "  {g.label}      |      {d.label}",
     "    \\           /",
-    "      {f} --- {e}",
+    "      {f.label} --- {e.label}",
   ]
 }
