@@ -63,6 +63,26 @@ test "it gives up a point to pin a crossing" {
   expect game.gain(over(:r4, :b2)) == 2 and game.gain(choose(game, :easy, edit rng)) == 3
 }
 
+// In each of the next three games, one move is best at the level's own depth. It isn't among the
+// best at any smaller depth, or at one beat more.
+test "the easy computer looks just 1 beat ahead" {
+  game = game_after([over(:b4, :r1), over(:b4, :b1)])
+  var rng = random.new(each(0..3))
+  expect choose(game, :easy, edit rng) == over(:r2, :b4)
+}
+
+test "the steady computer looks just 4 beats ahead" {
+  game = game_after([over(:r2, :b1), over(:r1, :r2)])
+  var rng = random.new(each(0..3))
+  expect choose(game, :steady, edit rng) == over(:r3, :b3)
+}
+
+test "the sharp computer looks just 8 beats ahead" {
+  game = game_after([over(:b2, :r3), over(:r3, :r2), over(:b2, :b3)])
+  var rng = random.new(each(0..3))
+  expect choose(game, :sharp, edit rng) == over(:b3, :r2)
+}
+
 // Red's lead at the end of a game between two computers.
 fn duel(seed: Int, red: Level, blue: Level) -> Int {
   var rng = random.new(seed)

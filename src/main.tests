@@ -1,5 +1,6 @@
 // These tests run the real main on a simulated machine.
 import server/scenarios { becomes_true, run_command, start_command }
+import ./computer { Level }
 
 fn with_tool(scene: fn()) { scenarios.run(main, autostart: false, scene) }
 
@@ -97,6 +98,42 @@ test "two computers play the whole tune without any input" with scenarios {
   })
 }
 
+// The move that follows each use of this prefix.
+fn moves_after(output: Str, prefix: Str) -> List<Text> {
+  output.split_text(prefix).list()[1..].map(rest => copy rest.first_bytes("R1 over B1".size))
+}
+
+// The moves of a game between two computers, played without the command line or the session.
+fn duel(seed: Int, beats: Beats, red: Level, blue: Level) -> List<Text> {
+  var rng = random.new(seed), moves = List<Text>()
+  var game = Game(ring.deal(edit rng), beats)
+  for beat in 0..beats {
+    move = computer.choose(game, if beat % 2 == 0 { red } else { blue }, edit rng)
+    moves.push("{move}")
+    game.dance(move)
+  }
+
+  moves
+}
+
+test "each team gets the computer that its option names" with scenarios {
+  with_tool(() => {
+    var games = Set<List<Text>>()
+    for red in Level.all {
+      for blue in Level.all {
+        played = run_command("--red {red.name} --blue {blue.name} --beats 8 --seed 2").stdout
+        expect played.lines()[1] == "Red ({red.name}) against Blue ({blue.name})"
+        moves = moves_after(played, " calls: ")
+        expect moves == duel(2, 8, red, blue)
+        games.add(moves)
+      }
+    }
+
+    // With this seed all nine games differ, so no level could have stood in for another.
+    expect games.size == 9
+  })
+}
+
 test "the computer's move is shown before the game waits for the person's" with scenarios {
   with_tool(() => {
     process = start_command("--seed 1", has_terminal: true)
@@ -104,6 +141,15 @@ test "the computer's move is shown before the game waits for the person's" with 
     expect process.terminal_output().count("Red calls: ") == 1
     process.type_text("quit\n")
     expect process.wait_for_exit(1s) == 0
+  })
+}
+
+// Seed 404 deals R1 B1 R2 B2 R3 B3 R4 B4. These moves lead to the game in computer.tests whose best
+// move only shows at 8 beats.
+test "a hint is the sharp computer's move" with scenarios {
+  with_tool(() => {
+    played = run_command("--seed 404 --red human", input: "b2 r3\nr3 r2\nb2 b3\nhint\n")
+    expect moves_after(played.stdout, "Hint: ") == ["B3 over R2"]
   })
 }
 
