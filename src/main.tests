@@ -13,6 +13,12 @@ test "the seed that's printed deals the same ring again" with scenarios {
   })
 }
 
+test "without --seed, each game gets a fresh one" with scenarios {
+  with_tool(() => {
+    expect run_command("").stdout.lines()[0] != run_command("").stdout.lines()[0]
+  })
+}
+
 // Seed 1 deals R1 B4 R4 B1 R2 B3 R3 B2.
 const two_people = "--seed 1 --red human"
 
@@ -76,6 +82,30 @@ test "quitting, or the end of the input, shows the braid so far" with scenarios 
     played = run_command("{two_people} --beats 2", input: input)
     expect played.exit_code == 0 and played.stdout.contains("The dance stops after 1 of 2 beats.")
     expect played.stdout.ends_with("Red: 4\nBlue: 0\n")
+  })
+}
+
+test "input that can't be read is reported, and exits with 1" with scenarios {
+  with_tool(() => {
+    Stdin.read_into.answer_next(:failed(:denied))
+    played = run_command(two_people, input: "r1 b4\n")
+    expect played.exit_code == 1 and played.stderr.starts_with(`maypole: "standard input": `)
+    expect played.stdout.ends_with("Your move, Red.\n")
+  })
+}
+
+test "a wrong option exits with 2, before any dancing" with scenarios {
+  arguments = each("--red clever", "--blue", "--green easy", "--seed x", "--beats 2.0", "sharp")
+  with_tool(() => {
+    refused = run_command(arguments)
+    expect refused.exit_code == 2 and refused.stdout == "" and refused.stderr != ""
+  })
+}
+
+test "with no options, a person plays Blue against the steady computer for 16 beats"
+    with scenarios {
+  with_tool(() => {
+    expect run_command("--seed 2") == run_command("--seed 2 --red steady --blue human --beats 16")
   })
 }
 

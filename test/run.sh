@@ -51,3 +51,9 @@ recount long
 # A huge line that isn't text is just another mistake.
 head -c 10000000 /dev/zero | tr '\0' '\377' | "$PROGRAM" --seed 1 > garbled
 grep -q '^Type a move' garbled || fail "a garbled line should get a reminder"
+
+# A folder is input that can't be read.
+status=0
+"$PROGRAM" --seed 1 < . > /dev/null 2> complaint || status=$?
+[ "$status" = 1 ] || fail "unreadable input should exit with 1, and not $status"
+grep -q '^maypole: ' complaint || fail "unreadable input should be reported"
