@@ -1,7 +1,7 @@
 // The duel: whose turn it is, which moves are allowed, and who wins.
 import ./ribbons { Team, rival }
 import ./ring { Ring, places }
-import ./weave { Crossing, Weave }
+import ./weave { Crossing, Weave, is_unpinned, replayed }
 
 // The length of the tune. Each beat is one move.
 pub type Beats = Int
@@ -14,20 +14,43 @@ pub type Game {
   pub readonly beats: Beats,
   pub readonly beats_danced: Int,
   pub readonly last_move: Crossing?,
+  pub readonly history: ProofOnly<List<Crossing>>,  // every move, even those that have slid apart
 }
   claim 0 <= @beats_danced <= @beats
+  claim @beats_danced == @history.size and @last_move == @history.last()
+
+  // The dancers stand just where they would if nothing had ever been canceled.
+  claim @weave.ring == replayed(@weave.start, @history)
 
 pub fn Game.new(start: Ring, beats: Beats) -> Game {
-  Game { weave: Weave(start), beats, beats_danced: 0, last_move: none }
+  claim result.weave.start == start and result.weave.ring == start
+  claim result.weave.crossings.is_empty() and result.history.is_empty()
+  claim result.beats == beats and not result.is_over() and result.turn() == :red
+
+  Game { weave: Weave(start), beats, beats_danced: 0, last_move: none, history: proof_only([]) }
 }
 
-pub fn Game.is_over(self) -> Bool { @beats_danced == @beats }
+pub fn Game.is_over(self) -> Bool {
+  claim result == (@history.size == @beats)
+
+  // Red leads and each move passes the turn, so by now both teams have had as many.
+  claim if result { @turn() == :red }
+
+  @beats_danced == @beats
+}
 
 pub fn Game.turn(self) -> Team {
   if @beats_danced % 2 == 0 { :red } else { :blue }
 }
 
 pub fn Game.refusal(self, move: Crossing) -> Refusal? {
+  // The reason that's given is true.
+  claim (result == :tune_ended) == (@beats_danced == @beats)
+  claim if result == :not_neighbors { not @weave.ring.are_neighbors(move.over, move.under) }
+  claim if result == :resting {
+    @last_move == move or @last_move == Crossing { over: move.under, under: move.over }
+  }
+
   if @is_over() { return :tune_ended }
   if not @weave.ring.are_neighbors(move.over, move.under) { return :not_neighbors }
   if @last_move is some(last) and move.is_same_pair(last) { return :resting }
@@ -62,10 +85,27 @@ pub fn Game.dance(edit self, move: Crossing) {
   claim if fails { identical(self, old self) }
   claim if succeeds {
     @weave.ring == (old @weave).ring.swapped(move.over, move.under)
+      and @weave.start == (old @weave).start
+      and @history == old @history + [move]
       and @last_move == move
       and @beats_danced == old @beats_danced + 1
       and @beats == old @beats
       and @turn() != (old self).turn()
+  }
+
+  // An unpinned opposite cancels, and takes no other crossing with it. Without one, none is lost.
+  spec before = (old @weave).crossings
+  claim if succeeds {
+    every at in 0..before.size {
+      if before[at] == move and is_unpinned(before, at, before.size) {
+        @weave.crossings == before[..at] + before[at + 1..]
+      }
+    }
+  }
+
+  claim if succeeds {
+    @weave.crossings == before + [move]
+      or any at in 0..before.size { before[at] == move and is_unpinned(before, at, before.size) }
   }
 
   // The computer plans with `gain`, so that has to agree with the real score.
@@ -77,11 +117,18 @@ pub fn Game.dance(edit self, move: Crossing) {
   if @refusal(move) is some(reason) { fail reason }
   @weave.cross(move)
   @last_move = move
+  @history = proof_only(@history + [move])
   @beats_danced += 1
 }
 
 // How far this team is ahead, which is negative if it's behind.
-pub fn Game.lead(self, team: Team) -> Int { @weave.score(team) - @weave.score(rival(team)) }
+pub fn Game.lead(self, team: Team) -> Int {
+  claim every other: Team {
+    if other != team { result == @weave.score(team) - @weave.score(other) }
+  }
+
+  @weave.score(team) - @weave.score(rival(team))
+}
 
 // How much a move would add to the lead of the team whose turn it is.
 pub fn Game.gain(self, move: Crossing) -> Int {

@@ -16,6 +16,10 @@ pub fn next_place(place: Place) -> Place { (place + 1) % places }
 
 // The teams stand alternately, each in a random order.
 pub fn deal(edit rng: random.Rng) -> Ring {
+  claim every place in 0..places {
+    result.dancers[place].team != result.dancers[(place + 1) % places].team
+  }
+
   var red: [Ribbon; 4] = [:r1, :r2, :r3, :r4], blue: [Ribbon; 4] = [:b1, :b2, :b3, :b4]
   rng.shuffle(edit red)
   rng.shuffle(edit blue)

@@ -35,13 +35,13 @@ pub fn Crossing.with_points(self) -> Text {
 }
 
 // No crossing after the one at `at`, and before `end`, involves either of its ribbons.
-spec fn is_unpinned(crossings: [Crossing], at: Int, end: Int) -> Bool {
+pub spec fn is_unpinned(crossings: [Crossing], at: Int, end: Int) -> Bool {
   0 <= at < end <= crossings.size
     and every between in at + 1..end { not crossings[between].touches(crossings[at]) }
 }
 
 // Where the dancers would stand after these crossings alone.
-spec fn replayed(start: Ring, crossings: [Crossing]) -> Ring {
+pub spec fn replayed(start: Ring, crossings: [Crossing]) -> Ring {
   last = crossings.last() else return start
   replayed(start, crossings[..crossings.size - 1]).swapped(last.over, last.under)
 }
