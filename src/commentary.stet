@@ -1,5 +1,6 @@
 // What the players are told as the game goes on.
 import ./braid
+import ./forecast
 import ./game { Game, Refusal }
 import ./weave { Crossing }
 
@@ -28,29 +29,18 @@ pub fn board(game: Game) -> List<Text> {
 
 // Says what a move would do: what it scores or cancels, and what it pins or frees.
 pub fn effect(game: Game, move: Crossing) -> Text {
-  require game.weave.ring.are_neighbors(move.over, move.under)
-
-  var after = game.weave
-  after.cross(move)
-  was_loose = game.weave.loose()
-  now_loose = after.loose()
-  team = move.over.team
-  points = move.points_for(team)
-
-  if game.weave.find_opposite(move) is none {
-    pinned = was_loose.filter(crossing => not now_loose.has(crossing))
-    scored = if points == 0 { "scores nothing" } else { "scores {points} for {team.title}" }
-    return if pinned.is_empty() {
-      "{move} {scored}."
-    } else {
-      "{move} {scored}, and pins {listed(pinned)}."
+  match forecast.of(game, move) {
+    :adds(team, points, pinned) => {
+      scored = if points == 0 { "nothing" } else { "{points} for {team.title}" }
+      pins = if pinned.is_empty() { "" } else { ", and pins {listed(pinned)}" }
+      "{move} scores {scored}{pins}."
+    }
+    :unravels(team, points, loosened) => {
+      cost = if points == 0 { "" } else { " {team.title} loses {points}." }
+      loosens = if loosened.is_empty() { "" } else { " That loosens {listed(loosened)}." }
+      "{move} again: the two crossings slide apart!{cost}{loosens}"
     }
   }
-
-  freed = now_loose.filter(crossing => not was_loose.has(crossing))
-  cost = if points == 0 { "" } else { " {team.title} loses {points}." }
-  loosened = if freed.is_empty() { "" } else { " That loosens {listed(freed)}." }
-  "{move} again: the two crossings slide apart!{cost}{loosened}"
 }
 
 pub fn refused(move: Crossing, reason: Refusal) -> Text {

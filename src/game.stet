@@ -121,6 +121,13 @@ pub fn Game.dance(edit self, move: Crossing) {
   @beats_danced += 1
 }
 
+// The game as it would be after this move.
+pub fn Game.after(self, move: Crossing) -> Game {
+  var next = self
+  next.dance(move) catch _ { panic("only allowed moves are tried") }
+  next
+}
+
 // How far this team is ahead, which is negative if it's behind.
 pub fn Game.lead(self, team: Team) -> Int {
   claim every other: Team {

@@ -67,6 +67,16 @@ proof fn unpinned_slides_out(start: Ring, crossings: [Crossing], at: Int) {
   }
 }
 
+proof fn unpinned_stay_together(start: Ring, crossings: [Crossing], at: Int) {
+  require is_unpinned(crossings, at, crossings.size), can_be_danced(start, crossings)
+
+  claim replayed(start, crossings).are_neighbors(crossings[at].over, crossings[at].under)
+
+  if at < crossings.size - 1 {
+    unpinned_stay_together(start, crossings[..crossings.size - 1], at)
+  }
+}
+
 pub type Weave {
   pub readonly start: Ring,
   pub readonly ring: Ring,
@@ -130,8 +140,30 @@ pub fn Weave.cross(edit self, crossing: Crossing) {
   @ring = @ring.swapped(crossing.over, crossing.under)
 }
 
+pub spec fn Weave.is_loose(self, crossing: Crossing) -> Bool {
+  any at in 0..@crossings.size {
+    @crossings[at] == crossing and is_unpinned(@crossings, at, @crossings.size)
+  }
+}
+
 // The crossings that nothing has pinned yet, oldest first.
 pub fn Weave.loose(self) -> List<Crossing> {
+  spec size = @crossings.size
+  claim result
+    == range_list(0, size).filter(at => is_unpinned(@crossings, at, size)).map(at => @crossings[at])
+  claim every crossing: Crossing { result.has(crossing) == @is_loose(crossing) }
+
+  // Nobody is warned of a threat that isn't real: each pair is still side by side.
+  claim every crossing in result { @ring.are_neighbors(crossing.over, crossing.under) }
+
+  prove every at in 0..size {
+    if is_unpinned(@crossings, at, size) {
+      @ring.are_neighbors(@crossings[at].over, @crossings[at].under)
+    }
+  } by {
+    unpinned_stay_together(@start, @crossings, at)
+  }
+
   var loose = List<Crossing>()
   for at, crossing in @crossings {
     if @find_opposite(crossing) == at { loose.push(crossing) }
