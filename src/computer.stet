@@ -2,6 +2,7 @@
 // points that the other team could unravel.
 import random
 import ./game { Game }
+import ./position { Position }
 import ./weave { Crossing }
 
 // How many beats the computer looks ahead, including its own.
@@ -16,24 +17,48 @@ const unbounded = 1 << 32
 
 data Choice { move: Crossing, gain: Int }
 
+// Between `low` and `high`, the gain is just what the move is worth, and no other is worth more.
+// Outside them, it's only a bound.
+spec fn Choice.is_best_of(
+  self,
+  position: Position,
+  moves: [Crossing],
+  depth: Int,
+  low: Int,
+  high: Int,
+) -> Bool {
+  (@gain <= low or @gain <= position.worth(@move, depth))
+    and (@gain >= high or every move in moves { position.worth(move, depth) <= @gain })
+}
+
 // Finds the move that gains most over the next `depth` beats against the best replies, by negamax
-// with alpha-beta pruning. A gain outside `low..high` is only a bound. The earliest of equally good
-// moves is chosen, once they're sorted by what they gain at once.
+// with alpha-beta pruning. The earliest of equally good moves is chosen, once they're sorted by
+// what they gain at once.
 fn search(game: Game, take moves: List<Crossing>, depth: Int, low: Int, high: Int) -> Choice? {
+  proved require low < high
+
   claim (result is none) == (old moves).is_empty()
   claim if result is some(choice) { (old moves).has(choice.move) }
 
+  spec position = game.position()
+  claim if result is some(choice) { choice.is_best_of(position, old moves, depth, low, high) }
+
   moves.sort_by(move => -game.gain(move))
   var best: Choice? = none, floor = low
-  for move in moves {
-    var gain = game.gain(move)
-    if depth > 1 {
-      var next = game
-      next.dance(move) catch _ { panic("only allowed moves are searched") }
-      reply = search(next, next.moves(), depth - 1, gain - high, gain - floor)
-      if reply is some(answer) { gain -= answer.gain }
+  for at, move in moves {
+    invariant (best is none) == (at == 0) and floor < high
+    invariant floor == max(low, best?.gain else low)
+    invariant if best is some(chosen) {
+      moves.has(chosen.move) and chosen.is_best_of(position, moves[..at], depth, low, high)
     }
 
+    var gain = game.gain(move)
+    if depth > 1 {
+      gain -= reply_gain(game.after(move), depth - 1, gain - high, gain - floor)
+    }
+
+    prove if gain > floor { gain <= position.worth(move, depth) }
+    prove if gain < high { position.worth(move, depth) <= gain }
     if best is none or (best is some(chosen) and gain > chosen.gain) {
       best = Choice { move, gain }
     }
@@ -45,10 +70,24 @@ fn search(game: Game, take moves: List<Crossing>, depth: Int, low: Int, high: In
   best
 }
 
+// What the best reply gains, which is nothing if the tune has ended.
+fn reply_gain(game: Game, depth: Int, low: Int, high: Int) -> Int {
+  proved require low < high
+
+  spec position = game.position()
+  spec best = position.best_worth(position.moves(), depth)
+  claim (result <= low or result <= best) and (result >= high or result >= best)
+
+  moves = game.moves()
+  prove every move: Crossing { moves.has(move) == position.moves().has(move) }
+  search(game, moves, depth, low, high)?.gain else 0
+}
+
 pub fn choose(game: Game, level: Level, edit rng: random.Rng) -> Crossing {
   require not game.is_over()
 
   claim game.refusal(result) is none
+  claim game.position().is_best(result, level.lookahead)
 
   var moves = game.moves()
   rng.shuffle(edit moves)

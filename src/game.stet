@@ -1,4 +1,5 @@
 // The duel: whose turn it is, which moves are allowed, and who wins.
+import ./position { Position }
 import ./ribbons { Team, rival }
 import ./ring { Ring, places }
 import ./weave { Crossing, Weave, is_unpinned, replayed }
@@ -22,6 +23,16 @@ pub type Game {
   // The dancers stand just where they would if nothing had ever been canceled.
   claim @weave.ring == replayed(@weave.start, @history)
 
+pub spec fn Game.position(self) -> Position {
+  Position {
+    ring: @weave.ring,
+    crossings: @weave.crossings,
+    last_move: @last_move,
+    beats_left: @beats - @beats_danced,
+    turn: @turn(),
+  }
+}
+
 pub fn Game.new(start: Ring, beats: Beats) -> Game {
   claim result.weave.start == start and result.weave.ring == start
   claim result.weave.crossings.is_empty() and result.history.is_empty()
@@ -44,6 +55,8 @@ pub fn Game.turn(self) -> Team {
 }
 
 pub fn Game.refusal(self, move: Crossing) -> Refusal? {
+  claim (result is none) == @position().allows(move)
+
   // The reason that's given is true.
   claim (result == :tune_ended) == (@beats_danced == @beats)
   claim if result == :not_neighbors { not @weave.ring.are_neighbors(move.over, move.under) }
@@ -123,6 +136,8 @@ pub fn Game.dance(edit self, move: Crossing) {
 
 // The game as it would be after this move.
 pub fn Game.after(self, move: Crossing) -> Game {
+  claim result.position() == @position().after(move)
+
   var next = self
   next.dance(move) catch _ { panic("only allowed moves are tried") }
   next
@@ -139,6 +154,9 @@ pub fn Game.lead(self, team: Team) -> Int {
 
 // How much a move would add to the lead of the team whose turn it is.
 pub fn Game.gain(self, move: Crossing) -> Int {
+  claim result == @position().gain(move)
+
+  prove @weave.find_opposite(move) == @position().opposite(move)
   worth = move.points_for(@turn()) - move.points_for(rival(@turn()))
   if @weave.find_opposite(move) is none { worth } else { -worth }
 }
