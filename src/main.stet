@@ -22,6 +22,15 @@ Options is cli.Cli {
 const fresh_seeds = 1_000_000
 
 fn main() -> u8 {
+  claim before session.play(start, red, blue, _) {
+    any cli.read<Options>(_, _, _, _, _) returned asked {
+      red == asked.red and blue == asked.blue and start.beats == asked.beats
+    }
+  }
+
+  claim if session.play returned _ { result == 0 }
+  claim if session.play failed _ { result == 1 }
+
   options = cli.read<Options>("maypole") catch e { return cli.report(e) }
   seed = options.seed else Random.below(fresh_seeds)
   var rng = random.new(seed)

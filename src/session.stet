@@ -15,14 +15,27 @@ pub table Player | level: Level? {
   sharp          | :sharp
 }
 
+// The depths are the ones that README.md promises. They're written out here, so that a slip in the
+// table of players or of levels can't change the promise too.
+spec fn Player.may_call(self, game: Game, move: Crossing) -> Bool {
+  match self {
+    :human => game.position().allows(move)
+    :easy => game.position().is_best(move, 1)
+    :steady => game.position().is_best(move, 4)
+    :sharp => game.position().is_best(move, 8)
+  }
+}
+
 fn print_lines(lines: [Text]) {
   for line in lines { Console.print(line) }
 }
 
 // A hint has its own random numbers, so that asking for one doesn't change the computer's replies.
-fn hint(game: Game) -> Text {
+fn hint(game: Game) -> Crossing {
+  claim Player.sharp.may_call(game, result)
+
   var rng = random.new(game.beats_danced)
-  "Hint: {commentary.effect(game, computer.choose(game, :sharp, edit rng))}"
+  computer.choose(game, :sharp, edit rng)
 }
 
 // Asks until the player gives a move that's allowed. Returns none if they quit or the input ends.
@@ -40,7 +53,7 @@ fn ask_for_move(game: Game, edit input: io.Reader) -> Crossing? {
         Console.print(commentary.refused(move, reason))
       }
       :moves => for move in game.moves() { Console.print("  {commentary.effect(game, move)}") }
-      :hint => Console.print(hint(game))
+      :hint => Console.print("Hint: {commentary.effect(game, hint(game))}")
       :braid => print_lines(commentary.braid_with_key(game))
       :help => Console.print(commands.help)
       :quit => return none
@@ -48,7 +61,26 @@ fn ask_for_move(game: Game, edit input: io.Reader) -> Crossing? {
   }
 }
 
+fn call_move(edit game: Game, move: Crossing) {
+  Console.print("{game.turn().title} calls: {commentary.effect(game, move)}")
+  game.dance(move) catch _ { panic("the move was checked when it was chosen") }
+}
+
 pub fn play(take start: Game, red: Player, blue: Player, edit rng: random.Rng) {
+  claim before call_move(current, danced) {
+    (if current.turn() == :red { red } else { blue }).may_call(current, danced)
+  }
+
+  // A person's move is the one that they typed last.
+  claim before call_move(current, danced) {
+    if (if current.turn() == :red { red } else { blue }) == :human {
+      last commands.parse returned typed and typed == :dance(danced)
+    }
+  }
+
+  // A failure to read isn't taken for the end of the input.
+  claim if succeeds { io.Reader.read_line never failed }
+
   var game = start, input = io.stdin()
   if red == :human or blue == :human { Console.print("\n{commands.help}") }
   while not game.is_over() {
@@ -64,8 +96,7 @@ pub fn play(take start: Game, red: Player, blue: Player, edit rng: random.Rng) {
       none => ask_for_move(game, edit input) else break
     }
 
-    Console.print("{game.turn().title} calls: {commentary.effect(game, move)}")
-    game.dance(move) catch _ { panic("the move was checked when it was chosen") }
+    call_move(edit game, move)
   }
 
   Console.print("")
