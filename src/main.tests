@@ -1,6 +1,8 @@
 // These tests run the real main on a simulated machine.
 import server/scenarios { becomes_true, run_command, start_command }
 import ./computer { Level }
+import ./referee { Referee }
+import ./samples { Step }
 
 fn with_tool(scene: fn()) { scenarios.run(main, autostart: false, scene) }
 
@@ -50,6 +52,34 @@ test "two people play a game in which a loose crossing is lost and a pinned one 
 
       """)
   })
+}
+
+fn expect_same_as_referee(steps: [Step], beats: Beats) {
+  var judge = Referee("R1 B4 R4 B1 R2 B3 R3 B2", beats)
+  for step in steps { judge.try_swap(step.place, step.is_left_over) }
+  played = run_command("{two_people} --beats {beats}", input: judge.typed)
+  lines = played.stdout.lines()
+  first = lines.find_where(line => line.starts_with("Beat ")) else panic("no board")
+  for at, line in judge.expected { expect lines[first + at] == line }
+
+  (heading, verdict) = judge.ending()
+  ending = lines[first + judge.expected.size..].filter(line => line != "").map(line => copy line)
+  expect played.exit_code == 0 and ending[0] == heading
+  expect ending.first_where(line => line.contains("wins") or line.contains("draw")) == verdict
+}
+
+test "every board, list of moves, call and verdict is what a referee expects" (steps: List<Step>)
+    with scenarios {
+  with_tool(() => expect_same_as_referee(steps, 8))
+}
+
+// Moves all over the ring seldom cancel, so these keep to three places, around its back.
+test "so they are in long games that keep pinning and unraveling the same few ribbons"
+    with scenarios {
+  var rng = random.new(each(0..6))
+  steps =
+    List.filled_by(80, _ => Step { place: (6 + rng.below(3)) % 8, is_left_over: rng.below(2) == 0 })
+  with_tool(() => expect_same_as_referee(steps, 40))
 }
 
 table Aside | line: Str | reply: Str {
