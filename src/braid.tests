@@ -52,3 +52,74 @@ test "the score and the ring can be read from the strokes alone" (steps: List<St
   expect standing == weave.ring.dancers.map(dancer => copy dancer.label)
   expect lines[lines.size - 2].ends_with(" {red}") and lines[lines.size - 1].ends_with(" {blue}")
 }
+
+// Reads one tier's crossings from left to right, by the names above it and its middle strokes.
+fn crossings_in(tier: [Text]) -> List<Crossing> {
+  ribbons =
+    names_in(tier[0]).map(name => Ribbon.from_name(name.lower_ascii()) else panic("not a ribbon"))
+  var crossings = List<Crossing>()
+  for left in 0..8 {
+    right = (left + 1) % 8
+    slant = tier[2].get(4 * left + 5)
+    if slant == '\\' { crossings.push(over(ribbons[left], ribbons[right])) }
+    if slant == '/' { crossings.push(over(ribbons[right], ribbons[left])) }
+  }
+
+  crossings
+}
+
+fn sum_line(title: Str, terms: [Int]) -> Text {
+  if terms.size < 2 { return "{title}: {terms.sum()}" }
+  "{title}: {terms.map(term => "{term}").join(" + ")} = {terms.sum()}"
+}
+
+fn expect_true_picture(weave: Weave) {
+  lines = picture(weave)
+  expect lines[0] == "   R1  B1  R2  B2  R3  B3  R4  B4"
+
+  var drawn = List<Crossing>(), red = List<Int>(), blue = List<Int>()
+  for top in 0..lines.size - 4 by 4 {
+    tier = lines[top..top + 5]
+    var captions = List<Text>()
+    for crossing in crossings_in(tier) {
+      drawn.push(crossing)
+      match (crossing.over.team, crossing.under.team) {
+        (:red, :blue) => {
+          red.push(crossing.under.width)
+          captions.push("{crossing}: Red {crossing.under.width}")
+        }
+        (:blue, :red) => {
+          blue.push(crossing.under.width)
+          captions.push("{crossing}: Blue {crossing.under.width}")
+        }
+        else => captions.push("{crossing}: no points")
+      }
+    }
+
+    expect tier[1..].filter(line => line.size > width).map(line => copy line[width..].trim())
+      == captions
+  }
+
+  expect lines[lines.size - 2..] == [sum_line("Red", red), sum_line("Blue", blue)]
+
+  // Each ribbon meets its crossings in the order that they were danced, so a pin shows as one.
+  for ribbon in Ribbon.all {
+    expect drawn.filter(crossing => crossing.involves(ribbon))
+      == weave.crossings.filter(crossing => crossing.involves(ribbon))
+  }
+}
+
+test "the strokes are the surviving crossings, and the captions and sums agree" (
+  steps: List<Step>,
+) {
+  expect_true_picture(danced(steps))
+}
+
+test "a full tier has room for its four captions" {
+  first = each(0, 1)
+  is_left_over = each(true, false)
+  expect_true_picture(danced([0, 2, 4, 6].map(place => Step {
+    place: place + first,
+    is_left_over,
+  })))
+}

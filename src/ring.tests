@@ -16,6 +16,16 @@ test "everyone begins between two rivals" (seed: Int) {
   }
 }
 
+test "each team is dealt in every order, whatever the other's is" {
+  var dealt = Set<[Ribbon; places]>()
+  for seed in 0..10_000 {
+    var rng = random.new(seed)
+    dealt.add(deal(edit rng).dancers)
+  }
+
+  expect dealt.size == 24 * 24
+}
+
 test "the picture goes clockwise from the top left" {
   expect in_order.picture() == [
     `      R1 --- B1`,
