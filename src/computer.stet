@@ -57,8 +57,10 @@ fn search(game: Game, take moves: List<Crossing>, depth: Int, low: Int, high: In
       gain -= reply_gain(game.after(move), depth - 1, gain - high, gain - floor)
     }
 
+    // Pruning only overrates a move that's already beaten, or underrates one that ends the search.
     prove if gain > floor { gain <= position.worth(move, depth) }
     prove if gain < high { position.worth(move, depth) <= gain }
+
     if best is none or (best is some(chosen) and gain > chosen.gain) {
       best = Choice { move, gain }
     }
@@ -78,9 +80,7 @@ fn reply_gain(game: Game, depth: Int, low: Int, high: Int) -> Int {
   spec best = position.best_worth(position.moves(), depth)
   claim (result <= low or result <= best) and (result >= high or result >= best)
 
-  moves = game.moves()
-  prove every move: Crossing { moves.has(move) == position.moves().has(move) }
-  search(game, moves, depth, low, high)?.gain else 0
+  search(game, game.moves(), depth, low, high)?.gain else 0
 }
 
 pub fn choose(game: Game, level: Level, edit rng: random.Rng) -> Crossing {

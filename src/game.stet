@@ -156,7 +156,6 @@ pub fn Game.lead(self, team: Team) -> Int {
 pub fn Game.gain(self, move: Crossing) -> Int {
   claim result == @position().gain(move)
 
-  prove @weave.find_opposite(move) == @position().opposite(move)
   worth = move.points_for(@turn()) - move.points_for(rival(@turn()))
   if @weave.find_opposite(move) is none { worth } else { -worth }
 }
