@@ -62,6 +62,8 @@ fn ask_for_move(game: Game, edit input: io.Reader) -> Crossing? {
 }
 
 fn call_move(edit game: Game, move: Crossing) {
+  claim game.history == (old game).history + [move]
+
   Console.print("{game.turn().title} calls: {commentary.effect(game, move)}")
   game.dance(move) catch _ { panic("the move was checked when it was chosen") }
 }
