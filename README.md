@@ -35,24 +35,42 @@ Type a move as `B2 over R4`, `R4 under B2` or just `b2 r4`. You can also type `m
 
 Proved:
 
-- A move swaps the two dancers that it names and nobody else, whether or not it cancels.
-- A crossing cancels its opposite exactly when no crossing between them involves either ribbon. No
-  other crossing is lost, and no pair that could slide apart is ever left in the weave.
-- The surviving crossings, danced alone from the start, swap only neighbors and end where the
-  dancers really stand.
+- A game begins with everyone between two rivals, no crossings, and Red to move. Each move passes
+  the turn, and both teams have had as many when the tune ends.
+- A move swaps the two dancers that it names and nobody else. The dancers always stand where they
+  would if nothing had been canceled.
+- A move cancels its opposite exactly when no surviving crossing between them involves either
+  ribbon. No other crossing is lost, and no pair that could slide apart is ever left in the weave.
+- The surviving crossings, danced alone from the ring that the game began with, swap only neighbors
+  and end where the dancers really stand.
 - A team's score is the total width of the rivals that it passes over in the surviving crossings,
   and the leader is the team with the higher score.
 - A move is accepted exactly when the tune is playing and its dancers are neighbors who didn't swap
-  on the last beat. It passes the turn, and a refused move changes nothing. There's always a move
+  on the last beat. A refused move changes nothing, and gets a true reason. There's always a move
   until the tune ends.
-- The computer only chooses moves that are allowed.
+- The list of loose crossings has just those that nothing pins, oldest first, and each of its pairs
+  is still side by side.
+- The forecast of a move (what it scores or costs, and what it pins or loosens) is what that move
+  really does.
+- Each team gets the player that the options ask for. A person's move is the last command that was
+  read. The easy, steady and sharp computers make an allowed move that no other beats over 1, 4 and
+  8 beats, or to the end of the tune, against the best replies. A hint is such a move for 8 beats.
+  src/position.stet defines best play.
+- Input that can't be read exits with 1, and a game that's finished or stopped exits with 0.
+
+The proofs begin after the options and commands have been parsed, and stop before anything is put
+into words or drawn. They take each ribbon's team and width from src/ribbons.stet, and don't rule
+out a panic.
 
 Only tested:
 
-- All that's typed and printed. That includes the list of loose crossings and the braid, which a
-  test reads back stroke by stroke to recount the score.
+- Parsing the options and commands, the defaults, and exit code 2.
+- All that's printed. Generated games are compared with a separate referee, for every board, list
+  of moves, call and verdict. The braid is read back stroke by stroke, to check its crossings,
+  captions and sums.
+- That a question or a mistake doesn't cost the beat, and that quitting shows the braid so far.
+- That a seed repeats its game, whatever hints are asked for, and that every order can be dealt.
 - Canceling as the dance goes leaves the same braid as canceling at the count.
-- The computer's move is the best within its sight. It's compared with a full search, up to five
-  beats deep.
 
-Checked at run time: no dancer is dealt twice, and the tune has an even number of beats.
+Checked at run time: no dancer is dealt twice, the tune has an even number of beats, and each
+crossing that's drawn is of two neighbors.
