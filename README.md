@@ -35,8 +35,8 @@ Type a move as `B2 over R4`, `R4 under B2` or just `b2 r4`. You can also type `m
 
 Proved:
 
-- A game begins with everyone between two rivals, no crossings, and Red to move. Each move passes
-  the turn, and both teams have had as many when the tune ends.
+- The deal puts everyone between two rivals. A new game has the ring that it's given, no crossings,
+  and Red to move. Each move passes the turn, and both teams have had as many when the tune ends.
 - A move swaps the two dancers that it names and nobody else. The dancers always stand where they
   would if nothing had been canceled.
 - A move cancels its opposite exactly when no surviving crossing between them involves either
@@ -68,6 +68,7 @@ Only tested:
 - All that's printed. Generated games are compared with a separate referee, for every board, list
   of moves, call and verdict. The braid is read back stroke by stroke, to check its crossings,
   captions and sums.
+- That play starts from the dealt ring, and goes on until the tune ends or a person stops it.
 - That a question or a mistake doesn't cost the beat, and that quitting shows the braid so far.
 - That a seed repeats its game, whatever hints are asked for, and that every order can be dealt.
 - Canceling as the dance goes leaves the same braid as canceling at the count.
