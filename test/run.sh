@@ -48,6 +48,17 @@ recount hinted
 "$PROGRAM" --red steady --blue easy --beats 2000 --seed 1 > long
 recount long
 
+# Seed 1 deals R1 B4 R4 B1 R2 B3 R3 B2. Half of the ring twists for half of a long tune, and then
+# stands still, so its crossings lie far back in the braid. The game takes about a second.
+awk 'BEGIN {
+  for (i = 0; i < 2000; i++) print "r1 b4\nr4 b1\nb4 r1\nb1 r4"
+  for (i = 0; i < 2000; i++) print "r2 b3\nr3 b2\nb3 r2\nb2 r3"
+}' > twists
+timeout 30 "$PROGRAM" --red human --beats 16000 --seed 1 < twists > lopsided ||
+  fail "a long tune shouldn't stall when some of the dancers stand still"
+[ "$(grep -c ' calls: ' lopsided)" = 16000 ] || fail "every twist should have been danced"
+recount lopsided
+
 # A huge line that isn't text is just another mistake.
 head -c 10000000 /dev/zero | tr '\0' '\377' | "$PROGRAM" --seed 1 > garbled
 grep -q '^Type a move' garbled || fail "a garbled line should get a reminder"
