@@ -1,4 +1,5 @@
 // The crossings that have been danced, less those that have slid apart.
+import cost
 import ./ribbons { Ribbon, Team }
 import ./ring { Ring }
 
@@ -130,6 +131,8 @@ pub fn Weave.cross(edit self, crossing: Crossing) {
     before[at] == crossing and is_unpinned(before, at, before.size)
   }
 
+  claim cost.steps() <= 2 * before.size + 20
+
   if @find_opposite(crossing) is some(at) {
     proof unpinned_slides_out(@start, @crossings, at)
     _ = @crossings.remove(at)
@@ -155,6 +158,9 @@ pub fn Weave.loose(self) -> List<Crossing> {
 
   // Nobody is warned of a threat that isn't real: each pair is still side by side.
   claim every crossing in result { @ring.are_neighbors(crossing.over, crossing.under) }
+
+  // Every beat asks for this list, so its work may grow no faster than the weave does.
+  claim cost.steps() <= 10 * size + 10
 
   prove every at in 0..size {
     if is_unpinned(@crossings, at, size) {
