@@ -1,7 +1,7 @@
 // The crossings that have been danced, less those that have slid apart.
 import cost
 import ./ribbons { Ribbon, Team }
-import ./ring { Ring }
+import ./ring { Ring, places }
 
 // Two neighbors swap places, and one's ribbon passes over the other's.
 //
@@ -85,6 +85,7 @@ pub type Weave {
 }
   // The surviving crossings are a dance of their own, which ends where the dancers really stand.
   claim can_be_danced(@start, @crossings) and replayed(@start, @crossings) == @ring
+  claim every crossing in @crossings { crossing.over != crossing.under }
 
   // No pair that could slide apart is left in the weave.
   claim every later in 0..@crossings.size {
@@ -159,6 +160,9 @@ pub fn Weave.loose(self) -> List<Crossing> {
   // Nobody is warned of a threat that isn't real: each pair is still side by side.
   claim every crossing in result { @ring.are_neighbors(crossing.over, crossing.under) }
 
+  // No two of them share a ribbon.
+  claim result.size <= places / 2
+
   // Every beat asks for this list, so its work may grow no faster than the weave does.
   claim cost.steps() <= 10 * size + 10
 
@@ -170,9 +174,23 @@ pub fn Weave.loose(self) -> List<Crossing> {
     unpinned_stay_together(@start, @crossings, at)
   }
 
-  var loose = List<Crossing>()
-  for at, crossing in @crossings {
-    if @find_opposite(crossing) == at { loose.push(crossing) }
+  // Going backward, a crossing is loose if neither of its ribbons has been met yet.
+  var loose = List<Crossing>(), is_met = [false; places]
+  for at, crossing in reverse @crossings {
+    invariant every ribbon: Ribbon {
+      is_met[Int(ribbon)] == any later in at..size { @crossings[later].involves(ribbon) }
+    }
+
+    invariant 2 * loose.size <= is_met.count(met => met)
+    invariant loose
+      == range_list(at, size).filter(i => is_unpinned(@crossings, i, size)).map(i => @crossings[i])
+
+    prove range_list(at, size) == [at] + range_list(at + 1, size)
+    is_free = not is_met[Int(crossing.over)] and not is_met[Int(crossing.under)]
+    prove is_free == is_unpinned(@crossings, at, size)
+    if is_free { loose.insert(0, crossing) }
+    is_met[Int(crossing.over)] = true
+    is_met[Int(crossing.under)] = true
   }
 
   loose
