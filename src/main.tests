@@ -91,6 +91,7 @@ table Aside | line: Str | reply: Str {
   hint      | "hint"    | "Hint: "
   braid     | "braid"   | "   R1  B4  R4  B1  R2  B3  R3  B2"
   help      | "help"    | "Each dancer holds a ribbon."
+  puzzled   | "?"       | "Each dancer holds a ribbon."
 }
 
 test "a question or a mistake gets an answer, and doesn't cost the beat" with scenarios {
@@ -103,6 +104,29 @@ test "a question or a mistake gets an answer, and doesn't cost the beat" with sc
 
     expect answer.contains(aside.reply)
     expect rest.ends_with("Red: 4\nBlue: 2\nRed wins by 2.\n")
+  })
+}
+
+test "asking for the braid shows the one that quitting would, with the crossings so far"
+    with scenarios {
+  with_tool(() => {
+    played = run_command(two_people, input: "r1 b4\nb1 r2\nbraid\n")
+    [_, _, answer, ending] = played.stdout.split_text("Your move, Red.\n").list() else {
+      panic("Red should be asked three times")
+    }
+
+    expect answer.ends_with("Red: 4\nBlue: 2\n")
+    expect ending == "\nThe dance stops after 2 of 16 beats. The braid so far:\n{answer}"
+  })
+}
+
+test "the rules are shown first whenever a person plays" with scenarios {
+  red = each("human", "easy")
+  blue = each("human", "easy")
+  with_tool(() => {
+    opening = run_command("--red {red} --blue {blue} --seed 1").stdout
+    expect opening.cut_text("Beat 1 ").0.contains("Each dancer holds a ribbon.")
+      == (red == "human" or blue == "human")
   })
 }
 

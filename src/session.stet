@@ -40,6 +40,31 @@ fn hint(game: Game) -> Crossing {
 
 // Asks until the player gives a move that's allowed. Returns none if they quit or the input ends.
 fn ask_for_move(game: Game, edit input: io.Reader) -> Crossing? {
+  claim before commands.parse(line) { last io.Reader.read_line returned typed and typed == line }
+
+  // Nobody is asked again once they've typed an allowed move, or quit.
+  claim before io.Reader.read_line(_, _) {
+    every commands.parse(_) returned typed {
+      typed != :quit and not (typed is some(:dance(move)) and game.position().allows(move))
+    }
+  }
+
+  // A question or a mistake never ends the game.
+  claim if succeeds {
+    (result is none) == (io.Reader.read_line returned none or commands.parse returned some(:quit))
+  }
+
+  claim before commentary.refused(move, reason) {
+    game.refusal(move) == reason and last commands.parse returned typed and typed == :dance(move)
+  }
+
+  // What's described is the game as it stands, and a hint is the sharp computer's move in it.
+  claim before commentary.braid_with_key(shown) { identical(shown, game) }
+  claim before commentary.effect(shown, move) {
+    identical(shown, game)
+      and if last commands.parse returned some(:hint) { Player.sharp.may_call(game, move) }
+  }
+
   loop {
     Console.print("Your move, {game.turn().title}.")
     command = commands.parse(try input.read_line()) else {
