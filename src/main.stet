@@ -28,6 +28,11 @@ fn main() -> u8 {
     }
   }
 
+  claim before session.play(start, _, _, _) {
+    start.history.is_empty() and last ring.deal returned dealt and dealt == start.weave.start
+  }
+
+  claim session.play called or cli.read<Options> failed _
   claim if session.play returned _ { result == 0 }
   claim if session.play failed _ { result == 1 }
 

@@ -93,6 +93,13 @@ fn call_move(edit game: Game, move: Crossing) {
   game.dance(move) catch _ { panic("the move was checked when it was chosen") }
 }
 
+// The game began as `start`, and has had just the moves that were called since.
+spec fn has_come_from(game: Game, start: Game) -> Bool {
+  game.weave.start == start.weave.start
+    and game.beats == start.beats
+    and game.history.size == start.history.size + call_move.calls.size
+}
+
 pub fn play(take start: Game, red: Player, blue: Player, edit rng: random.Rng) {
   claim before call_move(current, danced) {
     (if current.turn() == :red { red } else { blue }).may_call(current, danced)
@@ -104,6 +111,14 @@ pub fn play(take start: Game, red: Player, blue: Player, edit rng: random.Rng) {
       last commands.parse returned typed and typed == :dance(danced)
     }
   }
+
+  // There's one game, and it goes on to its count unless a person stops it.
+  claim before call_move(current, _) { has_come_from(current, start) }
+  claim before commentary.ending(counted) {
+    has_come_from(counted, start) and (counted.is_over() or last ask_for_move returned none)
+  }
+
+  claim if succeeds { commentary.ending called }
 
   // A failure to read isn't taken for the end of the input.
   claim if succeeds { io.Reader.read_line never failed }
