@@ -68,6 +68,24 @@ fn crossings_in(tier: [Text]) -> List<Crossing> {
   crossings
 }
 
+// Each ribbon leans toward its partner's middle stroke, or else hangs straight in its team's mark.
+fn expect_unbroken_ribbons(tier: [Text]) {
+  rows = tier[1..4].map(line => line.pad_end(width))
+  expect rows[1][1] == rows[1][33]  // A crossing at the slit looks the same from both edges.
+  for place, name in names_in(tier[0]) {
+    x = 4 * place + 3
+    straight = if name[0] == 'R' { " | " } else { " : " }
+    expect rows.map(row => copy row[x - 1..x + 2])
+      == if rows[1][x + 2] != ' ' {
+        [`  \`, `   `, `  /`]
+      } else if rows[1][x - 2] != ' ' {
+        [`/  `, `   `, `\  `]
+      } else {
+        [straight, straight, straight]
+      }
+  }
+}
+
 fn sum_line(title: Str, terms: [Int]) -> Text {
   if terms.size < 2 { return "{title}: {terms.sum()}" }
   "{title}: {terms.map(term => "{term}").join(" + ")} = {terms.sum()}"
@@ -80,6 +98,8 @@ fn expect_true_picture(weave: Weave) {
   var drawn = List<Crossing>(), red = List<Int>(), blue = List<Int>()
   for top in 0..lines.size - 4 by 4 {
     tier = lines[top..top + 5]
+    expect_unbroken_ribbons(tier)
+
     var captions = List<Text>()
     for crossing in crossings_in(tier) {
       drawn.push(crossing)
