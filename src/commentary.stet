@@ -29,6 +29,8 @@ pub fn board(game: Game) -> List<Text> {
 
 // Says what a move would do: what it scores or cancels, and what it pins or frees.
 pub fn effect(game: Game, move: Crossing) -> Text {
+  require game.refusal(move) is none
+
   match forecast.of(game, move) {
     :adds(team, points, pinned) => {
       scored = if points == 0 { "nothing" } else { "{points} for {team.title}" }

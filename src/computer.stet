@@ -15,6 +15,12 @@ pub table Level | lookahead: Int {
 // This is beyond what any search can gain or lose, and is safe to negate and add to.
 const unbounded = 1 << 32
 
+// The bounds drift by at most one crossing's worth on each beat, so they can't overflow.
+spec fn is_window(low: Int, high: Int, depth: Int) -> Bool {
+  limit = 2 * unbounded - 4 * depth
+  1 <= depth <= unbounded / 4 and -limit <= low < high <= limit
+}
+
 data Choice { move: Crossing, gain: Int }
 
 // Between `low` and `high`, the gain is just what the move is worth, and no other is worth more.
@@ -35,8 +41,10 @@ spec fn Choice.is_best_of(
 // with alpha-beta pruning. The earliest of equally good moves is chosen, once they're sorted by
 // what they gain at once.
 fn search(game: Game, take moves: List<Crossing>, depth: Int, low: Int, high: Int) -> Choice? {
-  proved require low < high
+  proved require is_window(low, high, depth), every move in moves { game.refusal(move) is none }
 
+  claim never panics except ["deep recursion"]
+  claim if result is some(choice) { choice.gain.abs() <= 4 * depth }
   claim (result is none) == (old moves).is_empty()
   claim if result is some(choice) { (old moves).has(choice.move) }
 
@@ -49,7 +57,9 @@ fn search(game: Game, take moves: List<Crossing>, depth: Int, low: Int, high: In
     invariant (best is none) == (at == 0) and floor < high
     invariant floor == max(low, best?.gain else low)
     invariant if best is some(chosen) {
-      moves.has(chosen.move) and chosen.is_best_of(position, moves[..at], depth, low, high)
+      moves.has(chosen.move)
+        and chosen.gain.abs() <= 4 * depth
+        and chosen.is_best_of(position, moves[..at], depth, low, high)
     }
 
     var gain = game.gain(move)
@@ -74,7 +84,10 @@ fn search(game: Game, take moves: List<Crossing>, depth: Int, low: Int, high: In
 
 // What the best reply gains, which is nothing if the tune has ended.
 fn reply_gain(game: Game, depth: Int, low: Int, high: Int) -> Int {
-  proved require low < high
+  proved require is_window(low, high, depth)
+
+  claim never panics except ["deep recursion"]
+  claim result.abs() <= 4 * depth
 
   spec position = game.position()
   spec best = position.best_worth(position.moves(), depth)
@@ -86,6 +99,7 @@ fn reply_gain(game: Game, depth: Int, low: Int, high: Int) -> Int {
 pub fn choose(game: Game, level: Level, edit rng: random.Rng) -> Crossing {
   require not game.is_over()
 
+  claim never panics except ["deep recursion"]
   claim game.refusal(result) is none
   claim game.position().is_best(result, level.lookahead)
 

@@ -1,6 +1,7 @@
 // Plays one game on standard input and output.
 import io
 import random
+import ./braid
 import ./commands { Command }
 import ./commentary
 import ./computer { Level }
@@ -32,6 +33,8 @@ fn print_lines(lines: [Text]) {
 
 // A hint has its own random numbers, so that asking for one doesn't change the computer's replies.
 fn hint(game: Game) -> Crossing {
+  require not game.is_over()
+
   claim Player.sharp.may_call(game, result)
 
   var rng = random.new(game.beats_danced)
@@ -119,6 +122,15 @@ pub fn play(take start: Game, red: Player, blue: Player, edit rng: random.Rng) {
   }
 
   claim if succeeds { commentary.ending called }
+
+  // Only drawing the braid could crash. The search goes no deeper than its level's lookahead.
+  claim never panics except [
+    "deep recursion",
+    braid.tiers,
+    braid.draw_side,
+    braid.draw_tier,
+    braid.place_of,
+  ]
 
   // A failure to read isn't taken for the end of the input.
   claim if succeeds { io.Reader.read_line never failed }
