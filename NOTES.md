@@ -36,3 +36,5 @@
 - Loose crossings count at the end if nobody has canceled them. Equal scores are a draw.
 - Quitting, or the end of the input, prints the braid so far, names no winner and exits with 0.
   Input that can't be read exits with 1, and a wrong option with 2.
+- If output is lost, as on a full disk, the game plays on, and then says so and exits with 101. A
+  closed pipe ends it at once with 141.

@@ -56,7 +56,8 @@ Proved:
   read. The easy, steady and sharp computers make an allowed move that no other beats over 1, 4 and
   8 beats, or to the end of the tune, against the best replies. A hint is such a move for 8 beats.
   src/position.stet defines best play.
-- Input that can't be read exits with 1, and a game that's finished or stopped exits with 0.
+- Input that can't be read exits with 1, and a game that's finished or stopped exits with 0,
+  provided that its output could be written.
 
 The proofs begin after the options and commands have been parsed, and stop before anything is put
 into words or drawn. They take each ribbon's team and width from src/ribbons.stet, and don't rule
@@ -64,7 +65,7 @@ out a panic.
 
 Only tested:
 
-- Parsing the options and commands, the defaults, and exit code 2.
+- Parsing the options and commands, the defaults, exit code 2, and the exit codes for lost output.
 - All that's printed. Generated games are compared with a separate referee, for every board, list
   of moves, call and verdict. The braid is read back stroke by stroke, to check its crossings,
   captions and sums.
