@@ -56,21 +56,25 @@ Proved:
   read. The easy, steady and sharp computers make an allowed move that no other beats over 1, 4 and
   8 beats, or to the end of the tune, against the best replies. A hint is such a move for 8 beats.
   src/position.stet defines best play.
+- Play starts from the dealt ring, and goes on until the tune ends, a person quits or the input
+  ends. A question or a mistake doesn't cost the beat, and an allowed move is never asked for again.
+- The work of making a move, forecasting one or listing the loose crossings is at most in proportion
+  to the number of surviving crossings.
+- Once the ring is dealt, nothing but drawing the braid can panic, short of running out of memory or
+  stack.
 - Input that can't be read exits with 1, and a game that's finished or stopped exits with 0,
   provided that its output could be written.
 
-The proofs begin after the options and commands have been parsed, and stop before anything is put
-into words or drawn. They take each ribbon's team and width from src/ribbons.stet, and don't rule
-out a panic.
+The proofs don't say what a typed option or command means, or how anything is put into words or
+drawn. They take each ribbon's team and width from src/ribbons.stet.
 
 Only tested:
 
 - Parsing the options and commands, the defaults, exit code 2, and the exit codes for lost output.
 - All that's printed. Generated games are compared with a separate referee, for every board, list
   of moves, call and verdict. The braid is read back stroke by stroke, to check its crossings,
-  captions and sums.
-- That play starts from the dealt ring, and goes on until the tune ends or a person stops it.
-- That a question or a mistake doesn't cost the beat, and that quitting shows the braid so far.
+  captions and sums, and that drawing it doesn't panic.
+- That each question gets its answer, and that quitting shows the braid so far.
 - That a seed repeats its game, whatever hints are asked for, and that every order can be dealt.
 - Canceling as the dance goes leaves the same braid as canceling at the count.
 
