@@ -21,7 +21,7 @@
   unravel the same three crossings until it ends. The alternative is to refuse a move that brings
   back an earlier braid.
 - **Should a tune or a typed line have a limit?** Here neither does. Each beat recounts the braid, so
-  32,000 beats between easy computers take about 7 seconds, and twice as many take four times that.
+  32,000 beats between easy computers take about 7 seconds, and 64,000 about 22.
   A line is held whole, in up to about ten times its size, so an endless one uses up the memory.
 
 ## Rules that must always hold

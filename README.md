@@ -60,8 +60,7 @@ Proved:
   ends. A question or a mistake doesn't cost the beat, and an allowed move is never asked for again.
 - The work of making a move, forecasting one or listing the loose crossings is at most in proportion
   to the number of surviving crossings.
-- Once the ring is dealt, nothing but drawing the braid can panic, short of running out of memory or
-  stack.
+- During play, nothing but drawing the braid can panic, short of running out of memory or stack.
 - Input that can't be read exits with 1, and a game that's finished or stopped exits with 0,
   provided that its output could be written.
 

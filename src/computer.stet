@@ -67,8 +67,10 @@ fn search(game: Game, take moves: List<Crossing>, depth: Int, low: Int, high: In
       gain -= reply_gain(game.after(move), depth - 1, gain - high, gain - floor)
     }
 
-    // Pruning only overrates a move that's already beaten, or underrates one that ends the search.
+    // Pruning only overrates a move that's already beaten.
     prove if gain > floor { gain <= position.worth(move, depth) }
+
+    // It only underrates one that ends the search.
     prove if gain < high { position.worth(move, depth) <= gain }
 
     if best is none or (best is some(chosen) and gain > chosen.gain) {
