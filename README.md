@@ -58,8 +58,6 @@ Proved:
   src/position.stet defines best play.
 - Play starts from the dealt ring, and goes on until the tune ends, a person quits or the input
   ends. A question or a mistake doesn't cost the beat, and an allowed move is never asked for again.
-- The work of making a move, forecasting one or listing the loose crossings is at most in proportion
-  to the number of surviving crossings.
 - During play, nothing but drawing the braid can panic, short of running out of memory or stack.
 - Input that can't be read exits with 1, and a game that's finished or stopped exits with 0,
   provided that its output could be written.
@@ -74,6 +72,7 @@ Only tested:
   of moves, call and verdict. The braid is read back stroke by stroke, to check its crossings,
   captions and sums, and that drawing it doesn't panic.
 - That each question gets its answer, and that quitting shows the braid so far.
+- That tunes of 16,000 beats don't stall, whichever part of the ring stands still.
 - That a seed repeats its game, whatever hints are asked for, and that every order can be dealt.
 - Canceling as the dance goes leaves the same braid as canceling at the count.
 

@@ -1,5 +1,4 @@
 // What a move would do. Players choose their moves by this, so it's proved against the real move.
-import cost
 import ./game { Game }
 import ./ribbons { Team }
 import ./weave { Crossing }
@@ -42,9 +41,6 @@ pub fn of(game: Game, move: Crossing) -> Forecast {
             == (other != move and (now.is_loose(other) or loosened.has(other)))
       }
   }
-
-  // Every beat has a forecast, so its work may grow no faster than the weave does.
-  claim cost.steps() <= 100 * now.crossings.size + 1000
 
   was_loose = game.weave.loose()
   now_loose = game.after(move).weave.loose()

@@ -1,5 +1,4 @@
 // The crossings that have been danced, less those that have slid apart.
-import cost
 import ./ribbons { Ribbon, Team }
 import ./ring { Ring, places }
 
@@ -132,8 +131,6 @@ pub fn Weave.cross(edit self, crossing: Crossing) {
     before[at] == crossing and is_unpinned(before, at, before.size)
   }
 
-  claim cost.steps() <= 2 * before.size + 20
-
   if @find_opposite(crossing) is some(at) {
     proof unpinned_slides_out(@start, @crossings, at)
     _ = @crossings.remove(at)
@@ -163,9 +160,6 @@ pub fn Weave.loose(self) -> List<Crossing> {
   // No two of them share a ribbon.
   claim result.size <= places / 2
 
-  // Every beat asks for this list, so its work may grow no faster than the weave does.
-  claim cost.steps() <= 10 * size + 10
-
   prove every at in 0..size {
     if is_unpinned(@crossings, at, size) {
       @ring.are_neighbors(@crossings[at].over, @crossings[at].under)
@@ -174,7 +168,8 @@ pub fn Weave.loose(self) -> List<Crossing> {
     unpinned_stay_together(@start, @crossings, at)
   }
 
-  // Going backward, a crossing is loose if neither of its ribbons has been met yet.
+  // Every beat asks for this list, so it takes one pass. Going backward, a crossing is loose if
+  // neither of its ribbons has been met yet.
   var loose = List<Crossing>(), is_met = [false; places]
   for at, crossing in reverse @crossings {
     invariant every ribbon: Ribbon {

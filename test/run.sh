@@ -59,6 +59,25 @@ timeout 30 "$PROGRAM" --red human --beats 16000 --seed 1 < twists > lopsided ||
 [ "$(grep -c ' calls: ' lopsided)" = 16000 ] || fail "every twist should have been danced"
 recount lopsided
 
+# So it is for random dances, with pins, unravelings and questions, in any stretch of the ring.
+for first in 0 3 6; do
+  awk -v first=$first 'BEGIN {
+    srand(first)
+    split("r1 b4 r4 b1 r2 b3 r3 b2", ring)
+    for (beat = 0; beat < 16000; beat++) {
+      do { left = (first + (beat < 8000 ? 0 : 4) + int(rand() * 3)) % 8 + 1 } while (left == resting)
+      resting = left
+      right = left % 8 + 1
+      if (beat % 1000 == 0) print "moves\nbraid"
+      print ring[left], (rand() < 0.5 ? "over" : "under"), ring[right]
+      swapped = ring[left]; ring[left] = ring[right]; ring[right] = swapped
+    }
+  }' > steps
+  timeout 30 "$PROGRAM" --red human --beats 16000 --seed 1 < steps > wandering ||
+    fail "a long tune that starts at place $first shouldn't stall"
+  recount wandering
+done
+
 # A huge line that isn't text is just another mistake.
 head -c 10000000 /dev/zero | tr '\0' '\377' | "$PROGRAM" --seed 1 > garbled
 grep -q '^Type a move' garbled || fail "a garbled line should get a reminder"
