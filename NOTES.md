@@ -2,27 +2,7 @@
 
 ## Open questions about the spec
 
-- **Which crossing is the "opposite" one?** It's taken to be the one that lets real ribbons slide
-  apart: the pair swaps back with the *same* ribbon on top, so the left one passes over going out
-  and the right one coming back. If the other ribbon goes on top, the two are twisted together,
-  and both crossings stay. The spec could also mean that the second of these cancels.
-- **What does a crossing score?** The spec doesn't say. At one point each, canceling a rival's
-  crossing is worth no more than making your own, so nothing needs protecting. So each team's
-  ribbons are 1 to 4 wide, and passing over a rival scores the rival's width. Passing over a
-  teammate scores nothing, though it still pins. The spec says "passing over others", which could
-  include teammates, but then a team could score without ever meeting a rival.
-- **May a crossing be canceled on the very next move?** Here it can't: the pair that has just
-  swapped rests for one beat. The spec has no such rule, but without it the second team could undo
-  every move and draw 0 to 0, and nobody would ever get a turn in which to pin.
-- **Should the teams swap sides, or Red get a head start?** Here neither happens, and Blue's last
-  move tells. Over seeds 0 to 99, with the sharp computer on both sides, Blue wins 53 games and Red
-  19, though Blue's average lead is only half a point.
-- **May the dance repeat itself?** Here it may. In a long tune, two steady computers can make and
-  unravel the same three crossings until it ends. The alternative is to refuse a move that brings
-  back an earlier braid.
-- **Should a tune or a typed line have a limit?** Here neither does. Each beat recounts the braid, so
-  32,000 beats between easy computers take about 7 seconds, and 64,000 about 22.
-  A line is held whole, in up to about ten times its size, so an endless one uses up the memory.
+None.
 
 ## Rules that must always hold
 
@@ -35,12 +15,25 @@
 5. The teams take turns, get as many moves as each other, and always have a move until the tune
    ends. A mistyped or refused move costs me nothing.
 6. The computer plays by my rules, and makes the best move that it can see.
+7. A match names a winner only when every round is finished, and each player has had each team once
+   on every ring.
+8. My total is the sum of what my team scored in each finished dance's braid, whichever team I had.
+9. Short of stopping, nothing done in one dance, or between dances, changes another.
 
 ## Other rules
 
+### A dance
+
+- The opposite crossing is the swap back with the *same* ribbon on top. If the other ribbon goes on
+  top, the two are twisted together, and both crossings stay.
+- Passing over a teammate scores nothing, though it still pins.
+- A dance may repeat itself, as two steady computers can in a long tune.
+- Tunes and typed lines have no limit. Each beat recounts the braid, so 64,000 beats take about 22
+  seconds. A line is held whole, in up to about ten times its size.
 - The teams begin standing alternately, each in a random order. The seed is printed, and the same
   seed and moves give the same game, whatever hints are asked for.
-- Red leads. Blue's last move is an advantage, so that's the person's team by default.
+- Red leads. A single game keeps Blue's advantage of the last move, so that's the person's team by
+  default.
 - Points go to the team whose ribbon is on top, whoever called the move.
 - A pair rests after a swap that cancels, too. Either of them may still swap with someone else.
 - Loose crossings count at the end if nobody has canceled them. Equal scores are a draw.
@@ -48,3 +41,22 @@
   Input that can't be read exits with 1, and a wrong option with 2.
 - If output is lost, as on a full disk, the game plays on, and then says so and exits with 101. A
   closed pipe ends it at once with 141.
+
+### A match
+
+- `--match N` plays N rounds. Anything but a whole number from 1 up is a wrong option, and so, as
+  with `--beats` and `--seed`, is a number that doesn't fit in 64 bits with its sign.
+- Home is the player that `--red` gives, and is Red in a round's first dance and Blue in its second.
+  A computer keeps its level when it changes team.
+- Round 1 uses the printed seed, and each later round the next number. After 9223372036854775807
+  comes 0. Each dance is the single game that its seed, its players and the typed moves give.
+- If a person plays, the rules are shown once, at the start, and the prompt names the player.
+- The card lists only finished dances. Each dance but the last is followed by its line and the
+  totals. `score` prints the whole card and costs no beat. In a single game it's an unknown word.
+- Between dances, a match with a person in it waits for a line that's empty or only white space,
+  which includes Unicode's spaces and zero-width ones. `braid` draws the dance that has just ended,
+  and `score`, `help` and `quit` work. Anything else just gets the question again.
+- Two computers never wait or read input.
+- Only total points decide a match, however many dances each player has won.
+- Quitting, or the end of the input, stops the whole match, prints the card, names no winner and
+  exits with 0. It prints the braid so far during a dance, and no braid between dances.
