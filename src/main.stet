@@ -1,9 +1,8 @@
 // The command line of Over and Under the Maypole.
 import cli
 import io
-import random
-import ./game { Beats, Game }
-import ./ring
+import ./commands
+import ./game { Beats }
 import ./session { Player }
 
 // Over and Under the Maypole, a weaving duel.
@@ -22,14 +21,10 @@ Options is cli.Cli {
 const fresh_seeds = 1_000_000
 
 fn main() -> u8 {
-  claim before session.play(start, red, blue, _) {
+  claim before session.play(_, beats, red, blue, _) {
     any cli.read<Options>(_, _, _, _, _) returned asked {
-      red == asked.red and blue == asked.blue and start.beats == asked.beats
+      red == asked.red and blue == asked.blue and beats == asked.beats
     }
-  }
-
-  claim before session.play(start, _, _, _) {
-    start.history.is_empty() and last ring.deal returned dealt and dealt == start.weave.start
   }
 
   claim session.play called or cli.read<Options> failed _
@@ -38,11 +33,11 @@ fn main() -> u8 {
 
   options = cli.read<Options>("maypole") catch e { return cli.report(e) }
   seed = options.seed else Random.below(fresh_seeds)
-  var rng = random.new(seed)
+  var input = io.stdin()
   Console.print("Over and Under the Maypole (seed {seed})")
   Console.print("Red ({options.red.name}) against Blue ({options.blue.name})")
-  game = Game(ring.deal(edit rng), options.beats)
-  session.play(game, options.red, options.blue, edit rng) catch e {
+  if options.red == :human or options.blue == :human { Console.print("\n{commands.help}") }
+  _ = session.play(seed, options.beats, options.red, options.blue, edit input) catch e {
     return io.report(1, "maypole: {e}")
   }
 

@@ -1,7 +1,10 @@
 // These tests run the real main on a simulated machine.
+import random
 import server/scenarios { becomes_true, run_command, start_command }
 import ./computer { Level }
+import ./game { Game }
 import ./referee { Referee }
+import ./ring
 import ./samples { Step }
 
 fn with_tool(scene: fn()) { scenarios.run(main, autostart: false, scene) }

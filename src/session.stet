@@ -5,7 +5,8 @@ import ./braid
 import ./commands { Command }
 import ./commentary
 import ./computer { Level }
-import ./game { Game }
+import ./game { Beats, Game }
+import ./ring
 import ./weave { Crossing }
 
 // Who calls a team's moves: a person, or the computer at some level.
@@ -103,7 +104,14 @@ spec fn has_come_from(game: Game, start: Game) -> Bool {
     and game.history.size == start.history.size + call_move.calls.size
 }
 
-pub fn play(take start: Game, red: Player, blue: Player, edit rng: random.Rng) {
+// Returns the game as it ended, or as it stood when a person stopped it.
+fn play_from(
+  take start: Game,
+  red: Player,
+  blue: Player,
+  edit rng: random.Rng,
+  edit input: io.Reader,
+) -> Game {
   claim before call_move(current, danced) {
     (if current.turn() == :red { red } else { blue }).may_call(current, danced)
   }
@@ -135,8 +143,7 @@ pub fn play(take start: Game, red: Player, blue: Player, edit rng: random.Rng) {
   // A failure to read isn't taken for the end of the input.
   claim if succeeds { io.Reader.read_line never failed }
 
-  var game = start, input = io.stdin()
-  if red == :human or blue == :human { Console.print("\n{commands.help}") }
+  var game = start
   while not game.is_over() {
     Console.print("")
     print_lines(commentary.board(game))
@@ -155,4 +162,23 @@ pub fn play(take start: Game, red: Player, blue: Player, edit rng: random.Rng) {
 
   Console.print("")
   print_lines(commentary.ending(game))
+  game
+}
+
+// Plays the game that a seed gives. The seed deals the ring, and then picks the computer's replies.
+pub fn play(seed: Int, beats: Beats, red: Player, blue: Player, edit input: io.Reader) -> Game {
+  claim before play_from(start, first, second, _, _) {
+    first == red and second == blue and start.beats == beats
+  }
+
+  claim before play_from(start, _, _, _, _) {
+    start.history.is_empty() and last ring.deal returned dealt and dealt == start.weave.start
+  }
+
+  claim play_from called
+  claim fails == play_from failed _
+
+  var rng = random.new(seed)
+  game = Game(ring.deal(edit rng), beats)
+  play_from(game, red, blue, edit rng, edit input)
 }
