@@ -2,6 +2,7 @@
 import ./braid
 import ./forecast
 import ./game { Game, Refusal }
+import ./scorecard { Entry, Outcome, Scorecard }
 import ./weave { Crossing }
 
 const ring_width = 25
@@ -82,4 +83,26 @@ pub fn ending(game: Game) -> List<Text> {
   })
 
   lines
+}
+
+// Introduces the next dance of a match.
+pub fn heading(card: Scorecard) -> Text {
+  leg = card.leg()
+  "Round {card.round()} of {card.rounds}, dance {leg.number} (seed {card.seed()}): "
+    + "Home is {leg.home.title}, and Away is {leg.away.title}."
+}
+
+pub fn card_line(entry: Entry) -> Text {
+  "Round {entry.round}, dance {entry.leg.number}: "
+    + "Home {entry.home} as {entry.leg.home.title}, Away {entry.away} as {entry.leg.away.title}"
+}
+
+pub fn totals(card: Scorecard) -> Text { "Total: Home {card.home_total}, Away {card.away_total}" }
+
+pub fn match_verdict(outcome: Outcome) -> Text {
+  match outcome {
+    :unfinished => "The match stops unfinished, with no winner."
+    :draw => "The match is a draw."
+    :win(side, margin) => "{side.title} wins the match by {margin}."
+  }
 }

@@ -3,43 +3,71 @@ import cli
 import io
 import ./commands
 import ./game { Beats }
+import ./match_session
+import ./scorecard { Rounds }
 import ./session { Player }
 
 // Over and Under the Maypole, a weaving duel.
 data Options {
-  red: Player = :steady,  // who plays Red, which leads
-  blue: Player = :human,  // who plays Blue, which has the last move
+  red: Player = :steady,  // who plays Red, which leads, or Home in a match
+  blue: Player = :human,  // who plays Blue, which has the last move, or Away in a match
   beats: Beats = 16,      // the length of the tune, in moves
   seed: Int?,             // get the same ring and the same replies again
+
+  // play a match of N rounds, in which the higher total wins. Each round's
+  // ring is danced twice, with the teams swapped
+  rounds: Rounds?,
 }
 
 Options is cli.Cli {
-  red as "--red", blue as "--blue", beats as "--beats N", seed as "--seed N"
+  red as "--red", blue as "--blue", beats as "--beats N", seed as "--seed N", rounds as "--match N"
 }
 
 // A fresh seed is short, so that it's easy to type again.
 const fresh_seeds = 1_000_000
 
+fn print_opening(options: Options, seed: Int) {
+  Console.print("Over and Under the Maypole (seed {seed})")
+  if options.rounds is some(rounds) {
+    length = if rounds == 1 { "1 round" } else { "{rounds} rounds" }
+    Console.print("Home ({options.red.name}) against Away ({options.blue.name}), over {length}")
+  } else {
+    Console.print("Red ({options.red.name}) against Blue ({options.blue.name})")
+  }
+
+  if options.red == :human or options.blue == :human { Console.print("\n{commands.help}") }
+}
+
+fn play(options: Options, seed: Int) {
+  Options { red, blue, beats, .. } = options
+  var input = io.stdin()
+  match options.rounds {
+    some(rounds) => match_session.play(rounds, seed, beats, red, blue, edit input)
+    none => _ = session.play(seed, beats, red, blue, edit input)
+  }
+}
+
 fn main() -> u8 {
   claim before session.play(_, beats, red, blue, _) {
     any cli.read<Options>(_, _, _, _, _) returned asked {
-      red == asked.red and blue == asked.blue and beats == asked.beats
+      beats == asked.beats and if asked.rounds is none { red == asked.red and blue == asked.blue }
+    }
+  }
+
+  claim before match_session.play(rounds, _, _, home, away, _) {
+    any cli.read<Options>(_, _, _, _, _) returned asked {
+      asked.rounds == rounds and home == asked.red and away == asked.blue
     }
   }
 
   claim session.play called or cli.read<Options> failed _
-  claim if session.play returned _ { result == 0 }
-  claim if session.play failed _ { result == 1 }
+  claim if play returned _ { result == 0 }
+  claim if play failed _ or session.play failed _ { result == 1 }
 
   options = cli.read<Options>("maypole") catch e { return cli.report(e) }
   seed = options.seed else Random.below(fresh_seeds)
-  var input = io.stdin()
-  Console.print("Over and Under the Maypole (seed {seed})")
-  Console.print("Red ({options.red.name}) against Blue ({options.blue.name})")
-  if options.red == :human or options.blue == :human { Console.print("\n{commands.help}") }
-  _ = session.play(seed, options.beats, options.red, options.blue, edit input) catch e {
-    return io.report(1, "maypole: {e}")
-  }
+  print_opening(options, seed)
+  play(options, seed) catch e { return io.report(1, "maypole: {e}") }
 
   0
 }

@@ -7,6 +7,7 @@ import ./commentary
 import ./computer { Level }
 import ./game { Beats, Game }
 import ./ring
+import ./scorecard { Scorecard }
 import ./weave { Crossing }
 
 // Who calls a team's moves: a person, or the computer at some level.
@@ -30,6 +31,11 @@ spec fn Player.may_call(self, game: Game, move: Crossing) -> Bool {
 
 fn print_lines(lines: [Text]) {
   for line in lines { Console.print(line) }
+}
+
+pub fn print_card(card: Scorecard) {
+  for entry in card.entries { Console.print(commentary.card_line(entry)) }
+  Console.print(commentary.totals(card))
 }
 
 // A hint has its own random numbers, so that asking for one doesn't change the computer's replies.
