@@ -2,11 +2,14 @@
 import ./ribbons { Ribbon }
 import ./weave { Crossing }
 
-pub type Command = dance(Crossing) | moves | hint | braid | help | quit
+pub type Command = dance(Crossing) | moves | hint | braid | score | help | quit
 
-pub const reminder = "Type a move such as \"R1 over B2\", or moves, hint, braid, help or quit."
+pub fn reminder(is_match: Bool) -> Text {
+  score = if is_match { "score, " } else { "" }
+  "Type a move such as \"R1 over B2\", or moves, hint, braid, {score}help or quit."
+}
 
-pub const help = """
+const rules = """
   Each dancer holds a ribbon. R3 is Red's ribbon of width 3, and B1 is Blue's of width 1.
   On your beat, swap any two neighbors, of either team, and say who passes over.
 
@@ -17,14 +20,32 @@ pub const help = """
               If that pin is unraveled, it comes loose again.
   Resting     A pair that has just swapped can't swap again on the next beat.
   Winning     When the tune ends, the surviving crossings are counted, loose or pinned.
+  """
 
+const match_rule =
+  "Match       Each ring is danced twice, with the teams swapped. The higher total wins."
+
+const dance_commands = """
   R1 over B2  swap these two, with R1 on top (or type "r1 b2", or "B2 under R1")
   moves       list your moves, and what each would do
   hint        ask what the sharpest computer would do
   braid       draw the braid so far
+  """
+
+const match_command = "score       show the match's scorecard"
+
+const other_commands = """
   help        show this again
   quit        stop the dance
   """
+
+pub fn help(is_match: Bool) -> Text {
+  if is_match {
+    "{rules}\n{match_rule}\n\n{dance_commands}\n{match_command}\n{other_commands}"
+  } else {
+    "{rules}\n\n{dance_commands}\n{other_commands}"
+  }
+}
 
 fn crossing(over: Str, under: Str) -> Command? {
   :dance(Crossing { over: try Ribbon.from_name(over), under: try Ribbon.from_name(under) })
@@ -37,6 +58,7 @@ pub fn parse(line: [u8]) -> Command? {
     ["moves"] => :moves
     ["hint"] => :hint
     ["braid"] => :braid
+    ["score"] => :score
     ["help"] | ["?"] => :help
     ["quit"] => :quit
     else => none

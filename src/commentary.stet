@@ -28,6 +28,12 @@ pub fn board(game: Game) -> List<Text> {
   lines
 }
 
+// In a match, which has a card, this names the player as well as the team.
+pub fn prompt(game: Game, card: read Scorecard?) -> Text {
+  player = if card is some(so_far) { " ({so_far.leg().side_of(game.turn()).title})" } else { "" }
+  "Your move, {game.turn().title}{player}."
+}
+
 // Says what a move would do: what it scores or cancels, and what it pins or frees.
 pub fn effect(game: Game, move: Crossing) -> Text {
   require game.refusal(move) is none

@@ -35,7 +35,9 @@ fn print_opening(options: Options, seed: Int) {
     Console.print("Red ({options.red.name}) against Blue ({options.blue.name})")
   }
 
-  if options.red == :human or options.blue == :human { Console.print("\n{commands.help}") }
+  if options.red == :human or options.blue == :human {
+    Console.print("\n{commands.help(is_match: options.rounds is not none)}")
+  }
 }
 
 fn play(options: Options, seed: Int) {
@@ -43,12 +45,12 @@ fn play(options: Options, seed: Int) {
   var input = io.stdin()
   match options.rounds {
     some(rounds) => match_session.play(rounds, seed, beats, red, blue, edit input)
-    none => _ = session.play(seed, beats, red, blue, edit input)
+    none => _ = session.play(seed, beats, red, blue, none, edit input)
   }
 }
 
 fn main() -> u8 {
-  claim before session.play(_, beats, red, blue, _) {
+  claim before session.play(_, beats, red, blue, _, _) {
     any cli.read<Options>(_, _, _, _, _) returned asked {
       beats == asked.beats and if asked.rounds is none { red == asked.red and blue == asked.blue }
     }

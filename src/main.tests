@@ -88,6 +88,7 @@ test "so they are in long games that keep pinning and unraveling the same few ri
 table Aside | line: Str | reply: Str {
   nonsense  | "jig"     | "Type a move such as"
   blank     | ""        | "Type a move such as"
+  score     | "score"   | "or moves, hint, braid, help or quit."
   far_apart | "r1 r2"   | "R1 and R2 aren't neighbors."
   resting   | "b4 r1"   | "B4 and R1 have only just swapped"
   moves     | "moves"   | "  R4 over R1 scores nothing, and pins R1 over B4."

@@ -17,7 +17,7 @@ pub fn play(
   loop {
     Console.print("\n{commentary.heading(card)}")
     (red, blue) = if card.leg().home == :red { (home, away) } else { (away, home) }
-    dance = session.play(card.seed(), beats, red, blue, edit input)
+    dance = session.play(card.seed(), beats, red, blue, card, edit input)
     if not dance.is_over() { break }
     card.record(dance)
     if card.is_finished() { break }

@@ -74,3 +74,62 @@ test "--help describes matches" with scenarios {
     expect usage.contains("--match N") and usage.contains("with the teams swapped")
   })
 }
+
+const match_help = """
+  Each dancer holds a ribbon. R3 is Red's ribbon of width 3, and B1 is Blue's of width 1.
+  On your beat, swap any two neighbors, of either team, and say who passes over.
+
+  Scoring     A ribbon that passes over a rival scores the rival's width.
+  Unraveling  A new crossing is loose. If the pair swaps back with the same ribbon on
+              top, both crossings slide apart, and the points are lost.
+  Pinning     A crossing is pinned once either of its ribbons makes any other crossing.
+              If that pin is unraveled, it comes loose again.
+  Resting     A pair that has just swapped can't swap again on the next beat.
+  Winning     When the tune ends, the surviving crossings are counted, loose or pinned.
+  Match       Each ring is danced twice, with the teams swapped. The higher total wins.
+
+  R1 over B2  swap these two, with R1 on top (or type "r1 b2", or "B2 under R1")
+  moves       list your moves, and what each would do
+  hint        ask what the sharpest computer would do
+  braid       draw the braid so far
+  score       show the match's scorecard
+  help        show this again
+  quit        stop the dance
+  """
+
+const match_reminder =
+  `Type a move such as "R1 over B2", or moves, hint, braid, score, help or quit.`
+
+test "in a dance, score, help and the reminder know of the match, and cost no beat" with scenarios {
+  (line, reply) = each(
+    ("score", "Total: Home 0, Away 0"),
+    (" SCORE ", "Total: Home 0, Away 0"),
+    ("help", match_help),
+    ("", match_reminder),
+    ("score now", match_reminder),
+  )
+
+  with_tool(() => {
+    played = run_command("--red human --seed 1 --match 1", input: "r1 b4\n{line}\n")
+    prompt = "Your move, Blue (Away).\n"
+    expect played.stdout.contains("{prompt}{reply}\n{prompt}\nThe dance stops after 1 of 16 beats.")
+  })
+}
+
+test "a single game knows nothing of matches, and score is an unknown word in it" with scenarios {
+  arguments = "--red easy --seed 1 --beats 2"
+  with_tool(() => {
+    played = run_command(arguments, input: "score\nb3 r3\n")
+    expect played == run_command(arguments, input: "jig\nb3 r3\n")
+    expect played.stdout.contains("""
+      Your move, Blue.
+      Type a move such as "R1 over B2", or moves, hint, braid, help or quit.
+      Your move, Blue.
+      Blue calls: B3 over R3 scores 3 for Blue.
+      """)
+
+    help = match_help.lines().filter(line => not line.lower_ascii().contains("match")).join("\n")
+    expect played.stdout.contains("Red (easy) against Blue (human)\n\n{help}\n\nBeat 1 of 2")
+    expect run_command(arguments, input: "help\n").stdout.count(help) == 2
+  })
+}

@@ -16,6 +16,10 @@ pub table Leg | number: Int | home: Team | away: Team {
   second      | 2           | :blue      | :red
 }
 
+pub fn Leg.side_of(self, team: Team) -> Side {
+  if team == @home { :home } else { :away }
+}
+
 // A finished dance, with each player's points.
 pub data Entry { round: Int, leg: Leg, home: Int, away: Int }
 

@@ -49,7 +49,7 @@ fn hint(game: Game) -> Crossing {
 }
 
 // Asks until the player gives a move that's allowed. Returns none if they quit or the input ends.
-fn ask_for_move(game: Game, edit input: io.Reader) -> Crossing? {
+fn ask_for_move(game: Game, card: read Scorecard?, edit input: io.Reader) -> Crossing? {
   claim before commands.parse(line) { last io.Reader.read_line returned typed and typed == line }
 
   // Nobody is asked again once they've typed an allowed move, or quit.
@@ -75,10 +75,11 @@ fn ask_for_move(game: Game, edit input: io.Reader) -> Crossing? {
       and if last commands.parse returned some(:hint) { Player.sharp.may_call(game, move) }
   }
 
+  is_match = card is not none
   loop {
-    Console.print("Your move, {game.turn().title}.")
+    Console.print(commentary.prompt(game, card))
     command = commands.parse(try input.read_line()) else {
-      Console.print(commands.reminder)
+      Console.print(commands.reminder(is_match))
       continue
     }
 
@@ -90,7 +91,11 @@ fn ask_for_move(game: Game, edit input: io.Reader) -> Crossing? {
       :moves => for move in game.moves() { Console.print("  {commentary.effect(game, move)}") }
       :hint => Console.print("Hint: {commentary.effect(game, hint(game))}")
       :braid => print_lines(commentary.braid_with_key(game))
-      :help => Console.print(commands.help)
+      :score => match card {
+        some(so_far) => print_card(so_far)
+        none => Console.print(commands.reminder(is_match))
+      }
+      :help => Console.print(commands.help(is_match))
       :quit => return none
     }
   }
@@ -115,6 +120,7 @@ fn play_from(
   take start: Game,
   red: Player,
   blue: Player,
+  card: read Scorecard?,
   edit rng: random.Rng,
   edit input: io.Reader,
 ) -> Game {
@@ -160,7 +166,7 @@ fn play_from(
 
     move = match player.level {
       some(level) => computer.choose(game, level, edit rng)
-      none => ask_for_move(game, edit input) else break
+      none => ask_for_move(game, card, edit input) else break
     }
 
     call_move(edit game, move)
@@ -172,12 +178,20 @@ fn play_from(
 }
 
 // Plays the game that a seed gives. The seed deals the ring, and then picks the computer's replies.
-pub fn play(seed: Int, beats: Beats, red: Player, blue: Player, edit input: io.Reader) -> Game {
-  claim before play_from(start, first, second, _, _) {
+// In a match, `card` has the dances before this one.
+pub fn play(
+  seed: Int,
+  beats: Beats,
+  red: Player,
+  blue: Player,
+  card: read Scorecard?,
+  edit input: io.Reader,
+) -> Game {
+  claim before play_from(start, first, second, _, _, _) {
     first == red and second == blue and start.beats == beats
   }
 
-  claim before play_from(start, _, _, _, _) {
+  claim before play_from(start, _, _, _, _, _) {
     start.history.is_empty() and last ring.deal returned dealt and dealt == start.weave.start
   }
 
@@ -186,5 +200,5 @@ pub fn play(seed: Int, beats: Beats, red: Player, blue: Player, edit input: io.R
 
   var rng = random.new(seed)
   game = Game(ring.deal(edit rng), beats)
-  play_from(game, red, blue, edit rng, edit input)
+  play_from(game, red, blue, card, edit rng, edit input)
 }
