@@ -64,3 +64,6 @@ pub fn parse(line: [u8]) -> Command? {
     else => none
   }
 }
+
+// Bytes that aren't text aren't white space either.
+pub fn is_blank(line: [u8]) -> Bool { line.utf8() is some(text) and text.is_blank() }

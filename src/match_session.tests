@@ -1,5 +1,5 @@
 // These tests play matches through the real main, on a simulated machine.
-import server/scenarios { run_command }
+import server/scenarios { becomes_true, run_command, start_command }
 import ./main
 
 fn with_tool(scene: fn()) { scenarios.run(main.main, autostart: false, scene) }
@@ -131,5 +131,153 @@ test "a single game knows nothing of matches, and score is an unknown word in it
     help = match_help.lines().filter(line => not line.lower_ascii().contains("match")).join("\n")
     expect played.stdout.contains("Red (easy) against Blue (human)\n\n{help}\n\nBeat 1 of 2")
     expect run_command(arguments, input: "help\n").stdout.count(help) == 2
+  })
+}
+
+// What a single game prints, with the prompts that it has in a round's first or second dance.
+fn dance(number: Int, arguments: Str, input: Str) -> Text {
+  (red, blue) = if number == 1 { ("Home", "Away") } else { ("Away", "Home") }
+  single_game(arguments, input)
+    .replace("Your move, Red.", "Your move, Red ({red}).")
+    .replace("Your move, Blue.", "Your move, Blue ({blue}).")
+}
+
+const pause = "Press Enter for the next dance."
+
+// Seed 1 deals R1 B4 R4 B1 R2 B3 R3 B2.
+const two_people = "--red human --blue human --seed 1 --beats 2"
+
+test "two people play a round, with a pause between its dances" with scenarios {
+  with_tool(() => {
+    played = run_command("{two_people} --match 1", input: "r1 b4\nb3 r2\n\nr2 b3\nb1 r4\n")
+    expect played.exit_code == 0 and played.stderr == ""
+    expect played.stdout == """
+      Over and Under the Maypole (seed 1)
+      Home (human) against Away (human), over 1 round
+
+      {match_help}
+
+      Round 1 of 1, dance 1 (seed 1): Home is Red, and Away is Blue.
+
+      {dance(1, two_people, "r1 b4\nb3 r2")}
+      Round 1, dance 1: Home 4 as Red, Away 2 as Blue
+      Total: Home 4, Away 2
+      {pause}
+
+      Round 1 of 1, dance 2 (seed 1): Home is Blue, and Away is Red.
+
+      {dance(2, two_people, "r2 b3\nb1 r4")}
+      Round 1, dance 1: Home 4 as Red, Away 2 as Blue
+      Round 1, dance 2: Home 4 as Blue, Away 3 as Red
+      Total: Home 8, Away 5
+      Home wins the match by 3.
+
+      """
+  })
+}
+
+test "the round after the largest seed has seed 0, and one big win beats three small ones"
+    with scenarios {
+  largest = "--red human --blue human --seed 9223372036854775807 --beats 2"
+  zero = "--red human --blue human --seed 0 --beats 2"
+  input = "r4 b4\nb2 r3\n\nr2 b3\nb2 r4\n\nr1 b4\nb3 r3\n\nr1 b4\nr4 b3\n"
+  with_tool(() => {
+    played = run_command("{largest} --match 2", input: input)
+    expect played.exit_code == 0
+    expect played.stdout == """
+      Over and Under the Maypole (seed 9223372036854775807)
+      Home (human) against Away (human), over 2 rounds
+
+      {match_help}
+
+      Round 1 of 2, dance 1 (seed 9223372036854775807): Home is Red, and Away is Blue.
+
+      {dance(1, largest, "r4 b4\nb2 r3")}
+      Round 1, dance 1: Home 4 as Red, Away 3 as Blue
+      Total: Home 4, Away 3
+      {pause}
+
+      Round 1 of 2, dance 2 (seed 9223372036854775807): Home is Blue, and Away is Red.
+
+      {dance(2, largest, "r2 b3\nb2 r4")}
+      Round 1, dance 2: Home 4 as Blue, Away 3 as Red
+      Total: Home 8, Away 6
+      {pause}
+
+      Round 2 of 2, dance 1 (seed 0): Home is Red, and Away is Blue.
+
+      {dance(1, zero, "r1 b4\nb3 r3")}
+      Round 2, dance 1: Home 4 as Red, Away 3 as Blue
+      Total: Home 12, Away 9
+      {pause}
+
+      Round 2 of 2, dance 2 (seed 0): Home is Blue, and Away is Red.
+
+      {dance(2, zero, "r1 b4\nr4 b3")}
+      Round 1, dance 1: Home 4 as Red, Away 3 as Blue
+      Round 1, dance 2: Home 4 as Blue, Away 3 as Red
+      Round 2, dance 1: Home 4 as Red, Away 3 as Blue
+      Round 2, dance 2: Home 0 as Blue, Away 7 as Red
+      Total: Home 12, Away 16
+      Away wins the match by 4.
+
+      """
+  })
+}
+
+test "between dances, braid, score and help work, and a move or a hint does nothing"
+    with scenarios {
+  input = "score\nb3 r3\nr1 b4\nhint\nbraid\nSCORE\nhelp\n  \nnext\nhint\nr1 b4\n"
+  with_tool(() => {
+    first = dance(1, "--red easy --blue human --seed 1 --beats 2", "b3 r3")
+    second = dance(2, "--red human --blue easy --seed 1 --beats 2", "next\nhint\nr1 b4")
+    braid = (first.cut_text("of the pole:\n").1 else panic("no braid")).cut_text("\nRed wins").0
+    asked = "Your move, Blue (Away)."
+    played = run_command("--red easy --blue human --seed 1 --beats 2 --match 1", input: input)
+    expect played.exit_code == 0
+    expect played.stdout == """
+      Over and Under the Maypole (seed 1)
+      Home (easy) against Away (human), over 1 round
+
+      {match_help}
+
+      Round 1 of 1, dance 1 (seed 1): Home is Red, and Away is Blue.
+
+      {first.replace(asked, "{asked}\nTotal: Home 0, Away 0\n{asked}")}
+      Round 1, dance 1: Home 4 as Red, Away 3 as Blue
+      Total: Home 4, Away 3
+      {pause}
+      {pause}
+      {pause}
+      {braid}
+      {pause}
+      Round 1, dance 1: Home 4 as Red, Away 3 as Blue
+      Total: Home 4, Away 3
+      {pause}
+      {match_help}
+      {pause}
+
+      Round 1 of 1, dance 2 (seed 1): Home is Blue, and Away is Red.
+
+      {second.replace("braid, help", "braid, score, help")}
+      Round 1, dance 1: Home 4 as Red, Away 3 as Blue
+      Round 1, dance 2: Home 4 as Blue, Away 4 as Red
+      Total: Home 8, Away 7
+      Home wins the match by 1.
+
+      """
+  })
+}
+
+test "a match waits at a terminal until Enter is pressed" with scenarios {
+  with_tool(() => {
+    process = start_command("--red easy --seed 1 --beats 2 --match 1", has_terminal: true)
+    process.type_text("b3 r3\n")
+    expect becomes_true(1s, () => process.terminal_output().contains(pause))
+    expect not becomes_true(1s, () => process.terminal_output().contains("dance 2"))
+    process.type_text("\n")
+    expect becomes_true(1s, () => process.terminal_output().contains("Your move, Red (Away)."))
+    process.type_text("quit\n")
+    expect process.wait_for_exit(1s) == 0
   })
 }

@@ -29,7 +29,7 @@ spec fn Player.may_call(self, game: Game, move: Crossing) -> Bool {
   }
 }
 
-fn print_lines(lines: [Text]) {
+pub fn print_lines(lines: [Text]) {
   for line in lines { Console.print(line) }
 }
 
