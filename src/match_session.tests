@@ -1,6 +1,9 @@
 // These tests play matches through the real main, on a simulated machine.
+import random
 import server/scenarios { becomes_true, run_command, start_command }
 import ./main
+import ./match_referee { Terms, expected_output, pause }
+import ./ribbons { Ribbon }
 
 fn with_tool(scene: fn()) { scenarios.run(main.main, autostart: false, scene) }
 
@@ -142,8 +145,6 @@ fn dance(number: Int, arguments: Str, input: Str) -> Text {
     .replace("Your move, Blue.", "Your move, Blue ({blue}).")
 }
 
-const pause = "Press Enter for the next dance."
-
 // Seed 1 deals R1 B4 R4 B1 R2 B3 R3 B2.
 const two_people = "--red human --blue human --seed 1 --beats 2"
 
@@ -279,5 +280,104 @@ test "a match waits at a terminal until Enter is pressed" with scenarios {
     expect becomes_true(1s, () => process.terminal_output().contains("Your move, Red (Away)."))
     process.type_text("quit\n")
     expect process.wait_for_exit(1s) == 0
+  })
+}
+
+test "stopping in a dance prints its braid so far, and a card that leaves it out" with scenarios {
+  rounds = each(1_000_000_000, Int.max_value())
+  ending = each("", "quit\nb3 r2\n")
+  arguments = "--red human --blue human --seed 1 --beats 4"
+  moves = "r1 b4\nb3 r2\nr1 b4\nb2 r3\n"
+  card = "Round 1, dance 1: Home 0 as Red, Away 5 as Blue\nTotal: Home 0, Away 5"
+  asked = "Your move, Blue (Home)."
+  with_tool(() => {
+    played = run_command("{arguments} --match {rounds}", input: "{moves}\nr1 b4\nscore\n{ending}")
+    expect played.exit_code == 0
+    expect played.stdout == """
+      Over and Under the Maypole (seed 1)
+      Home (human) against Away (human), over {rounds} rounds
+
+      {match_help}
+
+      Round 1 of {rounds}, dance 1 (seed 1): Home is Red, and Away is Blue.
+
+      {dance(1, arguments, moves)}
+      {card}
+      {pause}
+
+      Round 1 of {rounds}, dance 2 (seed 1): Home is Blue, and Away is Red.
+
+      {dance(2, arguments, "r1 b4").replace(asked, "{asked}\n{card}\n{asked}")}
+      {card}
+      The match stops unfinished, with no winner.
+
+      """
+  })
+}
+
+test "stopping between dances prints the card and no braid, even after a whole round"
+    with scenarios {
+  input = "r1 b4\nb3 r2\n\nr2 b3\nb1 r4\n" + each("", "quit\n\nr2 b2\n")
+  with_tool(() => {
+    played = run_command("{two_people} --match 2", input: input)
+    expect played.exit_code == 0
+    expect played.stdout.ends_with("""
+      {dance(2, two_people, "r2 b3\nb1 r4")}
+      Round 1, dance 2: Home 4 as Blue, Away 3 as Red
+      Total: Home 8, Away 5
+      {pause}
+
+      Round 1, dance 1: Home 4 as Red, Away 2 as Blue
+      Round 1, dance 2: Home 4 as Blue, Away 3 as Red
+      Total: Home 8, Away 5
+      The match stops unfinished, with no winner.
+
+      """)
+  })
+}
+
+test "input that can't be read exits with 1, in a dance or between two" with scenarios {
+  (typed, last_line) = each(("r1 b4\n", "Your move, Blue (Away)."), ("r1 b4\nb3 r2\n", pause))
+  with_tool(() => {
+    process = start_command("{two_people} --match 1", has_terminal: true)
+    expect becomes_true(1s, () => process.terminal_output().contains("Your move"))
+
+    // One read is already waiting, and gets what's typed. The read after it fails.
+    Stdin.read_into.answer_next(:failed(:denied))
+    process.type_text(typed)
+    expect process.wait_for_exit(1s) == 1
+    expect process.terminal_output().contains(last_line)
+    expect not process.terminal_output().contains("The match stops")
+  })
+}
+
+// Half of these lines are moves, of which about one in four is allowed.
+fn random_line(edit rng: random.Rng) -> Text {
+  if rng.below(300) == 0 { return "quit" }
+  if rng.below(2) == 0 {
+    return "{Ribbon.all[rng.below(8)].name} {Ribbon.all[rng.below(8)].name}"
+  }
+
+  others: List<Text> = ["", " \t", "score", "braid", "help", "moves", "hint", "jig"]
+  others[rng.below(others.size)]
+}
+
+test "whatever is typed, a match is the single games that its seeds, players and moves give"
+    with scenarios {
+  (home, away) = each(("human", "human"), ("human", "easy"), ("steady", "human"), ("easy", "sharp"))
+  seed = each(-2, 5, 404, Int.max_value() - 1, Int.min_value())
+  rounds = each(1, 3)
+  var rng = random.new(seed + i128(rounds) + home.size * away.size)
+  typed = List.filled_by(rng.below(400), _ => random_line(edit rng))
+  with_tool(() => {
+    played = run_command(
+      "--red {home} --blue {away} --seed {seed} --beats 4 --match {rounds}",
+      input: typed.map(line => "{line}\n").join(""),
+    )
+
+    rules = if home == "human" or away == "human" { "\n{match_help}\n" } else { "" }
+    dances = expected_output(Terms { home, away, seed, beats: 4, rounds }, match_help, typed)
+    expect played.exit_code == 0
+    expect played.stdout.split('\n').list()[2..].join("\n") == rules + dances
   })
 }
