@@ -78,6 +78,26 @@ for first in 0 3 6; do
   recount wandering
 done
 
+# A long match doesn't slow down as its card grows, and its totals are those of the printed braids.
+# Its input is a folder, which can't be read, and two computers never try.
+timeout 60 "$PROGRAM" --red easy --blue easy --beats 4 --seed 1 --match 20000 < . > rounds ||
+  fail "a long match shouldn't stall"
+expected=$(awk '
+  /^Round .* Home is / { home = /Home is Red/ ? "R" : "B"; counting = 0 }
+  /^The tune ends/ { counting = 1 }
+  counting && match($0, /[RB][1-4] over [RB][1-4]/) {
+    top = substr($0, RSTART, 1)
+    if (top != substr($0, RSTART + 8, 1)) points[top == home] += substr($0, RSTART + 9, 1)
+  }
+  END { print "Total: Home " points[1] ", Away " points[0] }' rounds)
+[ "$(tail -n 2 rounds | head -n 1)" = "$expected" ] || fail "the match should end with: $expected"
+[ "$(grep -c '^The tune ends' rounds)" = 40000 ] || fail "every round should have two dances"
+
+# A match of a billion rounds starts at once.
+timeout 10 "$PROGRAM" --match 1000000000 --seed 1 < /dev/null > billion
+[ "$(tail -n 1 billion)" = "The match stops unfinished, with no winner." ] ||
+  fail "the end of the input should stop a match"
+
 # A huge line that isn't text is just another mistake.
 head -c 10000000 /dev/zero | tr '\0' '\377' | "$PROGRAM" --seed 1 > garbled
 grep -q '^Type a move' garbled || fail "a garbled line should get a reminder"
