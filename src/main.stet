@@ -41,6 +41,8 @@ fn print_opening(options: Options, seed: Int) {
 }
 
 fn play(options: Options, seed: Int) {
+  claim (match_session.play called) == (options.rounds is not none)
+
   Options { red, blue, beats, .. } = options
   var input = io.stdin()
   match options.rounds {

@@ -1,5 +1,6 @@
 // Plays a match on standard input and output, one dance after another.
 import io
+import ./braid
 import ./commands
 import ./commentary
 import ./game { Beats, Game }
@@ -8,6 +9,24 @@ import ./session { Player }
 
 // Asks until a blank line is typed. Returns false if the players quit or the input ends.
 fn ask_to_go_on(ended: Game, card: Scorecard, edit input: io.Reader) -> Bool {
+  // Only a blank line goes on, and only quitting or the end of the input stops the match.
+  claim if succeeds {
+    if result {
+      last io.Reader.read_line returned some(typed) and commands.is_blank(typed)
+    } else {
+      last io.Reader.read_line returned none or last commands.parse returned some(:quit)
+    }
+  }
+
+  claim before commands.parse(line) { last io.Reader.read_line returned typed and typed == line }
+  claim before io.Reader.read_line(_, _) {
+    commands.is_blank never returned true and commands.parse never returned some(:quit)
+  }
+
+  claim before commentary.braid_with_key(shown) { identical(shown, ended) }
+  claim before commentary.totals(shown) { identical(shown, card) }
+  claim if succeeds { io.Reader.read_line never failed }
+
   loop {
     Console.print("Press Enter for the next dance.")
     line = input.read_line() else return false
@@ -23,6 +42,19 @@ fn ask_to_go_on(ended: Game, card: Scorecard, edit input: io.Reader) -> Bool {
   }
 }
 
+// The card has just the dances that were finished, and gives each player the points of their team.
+spec fn is_true_record(card: Scorecard) -> Bool {
+  dances = session.play.calls
+  card.entries.size == Scorecard.record.calls.size
+    and card.entries.size <= dances.size
+    and every at, entry in card.entries {
+      dances[at].result is some(dance)
+        and dance.is_over()
+        and entry.home == dance.weave.score(if at % 2 == 0 { :red } else { :blue })
+        and entry.away == dance.weave.score(if at % 2 == 0 { :blue } else { :red })
+    }
+}
+
 pub fn play(
   rounds: Rounds,
   first_seed: Int,
@@ -31,8 +63,63 @@ pub fn play(
   away: Player,
   edit input: io.Reader,
 ) {
+  // A dance's seed, tune and teams depend only on how many dances came before it.
+  claim before session.play(seed, tune, red, blue, _, _) {
+    danced = session.play.calls.size
+    counted = first_seed + danced / 2
+    danced < 2 * rounds
+      and seed == (if counted < 1 << 63 { counted } else { counted - (1 << 63) })
+      and tune == beats
+      and (red, blue) == if danced % 2 == 0 { (home, away) } else { (away, home) }
+  }
+
+  claim before commentary.totals(card) { is_true_record(card) }
+
+  // There's a winner or a draw exactly when every dance of every round was finished.
+  claim before commentary.match_verdict(outcome) {
+    (outcome != :unfinished)
+      == (session.play.calls.size == 2 * rounds
+        and every session.play returned dance { dance.is_over() })
+  }
+
+  claim before commentary.match_verdict(outcome) {
+    last commentary.totals(card) returned _ and outcome == card.outcome()
+  }
+
+  // Only a person can stop a match, and no dance follows that.
+  claim before commentary.match_verdict(outcome) {
+    if outcome == :unfinished {
+      last session.ask_for_move returned none or last ask_to_go_on returned false
+    }
+  }
+
+  claim before session.play(_, _, _, _, _, _) {
+    ask_to_go_on never returned false and every session.play returned dance { dance.is_over() }
+  }
+
+  claim if succeeds {
+    commentary.match_verdict called and io.Reader.read_line never failed
+  }
+
+  claim if home != :human and away != :human { io.Reader.read_line never called }
+
+  // Beyond what could crash a single game, a total could pass the largest Int.
+  claim never panics except [
+    "deep recursion",
+    braid.tiers,
+    braid.draw_side,
+    braid.draw_tier,
+    braid.place_of,
+    Scorecard.record,
+  ]
+
   var card = Scorecard(rounds, first_seed)
   loop {
+    invariant card.rounds == rounds and card.first_seed == first_seed and not card.is_finished()
+    invariant card.entries.size == session.play.calls.size and is_true_record(card)
+    invariant every session.play returned dance { dance.is_over() }
+    invariant ask_to_go_on never returned false and io.Reader.read_line never failed
+
     Console.print("\n{commentary.heading(card)}")
     (red, blue) = if card.leg().home == :red { (home, away) } else { (away, home) }
     dance = session.play(card.seed(), beats, red, blue, card, edit input)

@@ -35,6 +35,7 @@ pub type Scorecard {
 }
   claim @home_total == @entries.sum(entry => entry.home)
   claim @away_total == @entries.sum(entry => entry.away)
+  claim @home_total >= 0 and @away_total >= 0
 
   // Each round has its first dance and then its second, and there's none after the last round.
   claim @entries.size <= 2 * @rounds

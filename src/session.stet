@@ -34,6 +34,9 @@ pub fn print_lines(lines: [Text]) {
 }
 
 pub fn print_card(card: Scorecard) {
+  claim before commentary.totals(shown) { identical(shown, card) }
+  claim last commentary.totals(shown) returned _ and identical(shown, card)
+
   for entry in card.entries { Console.print(commentary.card_line(entry)) }
   Console.print(commentary.totals(card))
 }
@@ -67,6 +70,8 @@ fn ask_for_move(game: Game, card: read Scorecard?, edit input: io.Reader) -> Cro
   claim before commentary.refused(move, reason) {
     game.refusal(move) == reason and last commands.parse returned typed and typed == :dance(move)
   }
+
+  claim before commentary.totals(shown) { card is some(so_far) and identical(shown, so_far) }
 
   // What's described is the game as it stands, and a hint is the sharp computer's move in it.
   claim before commentary.braid_with_key(shown) { identical(shown, game) }
@@ -141,7 +146,10 @@ fn play_from(
     has_come_from(counted, start) and (counted.is_over() or last ask_for_move returned none)
   }
 
-  claim if succeeds { commentary.ending called }
+  // The game that's returned is the one whose braid was printed.
+  claim if succeeds {
+    last commentary.ending(counted) returned _ and identical(counted, result)
+  }
 
   // Only drawing the braid could crash. The search goes no deeper than its level's lookahead.
   claim never panics except [
@@ -195,8 +203,18 @@ pub fn play(
     start.history.is_empty() and last ring.deal returned dealt and dealt == start.weave.start
   }
 
-  claim play_from called
+  // The ring and the computer's replies come from the seed alone.
+  claim before ring.deal(unused) { identical(unused, random.new(seed)) }
+  claim before play_from(_, _, _, _, replies, _) {
+    any ring.deal(used) returned _ { identical(used, replies) }
+  }
+
+  claim before commentary.totals(shown) { card is some(so_far) and identical(shown, so_far) }
+  claim if succeeds { result.is_over() or last ask_for_move returned none }
+  claim if succeeds { io.Reader.read_line never failed }
+  claim play_from.calls.size == 1
   claim fails == play_from failed _
+  claim if succeeds { last play_from returned played and identical(played, result) }
 
   var rng = random.new(seed)
   game = Game(ring.deal(edit rng), beats)
