@@ -42,6 +42,7 @@ fn print_opening(options: Options, seed: Int) {
 
 fn play(options: Options, seed: Int) {
   claim (match_session.play called) == (options.rounds is not none)
+  claim fails == io.Reader.read_line failed _
 
   Options { red, blue, beats, .. } = options
   var input = io.stdin()

@@ -25,7 +25,7 @@ fn ask_to_go_on(ended: Game, card: Scorecard, edit input: io.Reader) -> Bool {
 
   claim before commentary.braid_with_key(shown) { identical(shown, ended) }
   claim before commentary.totals(shown) { identical(shown, card) }
-  claim if succeeds { io.Reader.read_line never failed }
+  claim fails == io.Reader.read_line failed _
 
   loop {
     Console.print("Press Enter for the next dance.")
@@ -45,8 +45,10 @@ fn ask_to_go_on(ended: Game, card: Scorecard, edit input: io.Reader) -> Bool {
 // The card has just the dances that were finished, and gives each player the points of their team.
 spec fn is_true_record(card: Scorecard) -> Bool {
   dances = session.play.calls
-  card.entries.size == Scorecard.record.calls.size
-    and card.entries.size <= dances.size
+  card.entries.size <= dances.size
+    and every at in card.entries.size..dances.size {
+      not (dances[at].result is some(dance) and dance.is_over())
+    }
     and every at, entry in card.entries {
       dances[at].result is some(dance)
         and dance.is_over()
@@ -97,10 +99,8 @@ pub fn play(
     ask_to_go_on never returned false and every session.play returned dance { dance.is_over() }
   }
 
-  claim if succeeds {
-    commentary.match_verdict called and io.Reader.read_line never failed
-  }
-
+  claim if succeeds { commentary.match_verdict called }
+  claim fails == io.Reader.read_line failed _
   claim if home != :human and away != :human { io.Reader.read_line never called }
 
   // Beyond what could crash a single game, a total could pass the largest Int.

@@ -160,8 +160,8 @@ fn play_from(
     braid.place_of,
   ]
 
-  // A failure to read isn't taken for the end of the input.
-  claim if succeeds { io.Reader.read_line never failed }
+  // A failure to read isn't taken for the end of the input, and nothing else fails.
+  claim fails == io.Reader.read_line failed _
 
   var game = start
   while not game.is_over() {
@@ -211,7 +211,7 @@ pub fn play(
 
   claim before commentary.totals(shown) { card is some(so_far) and identical(shown, so_far) }
   claim if succeeds { result.is_over() or last ask_for_move returned none }
-  claim if succeeds { io.Reader.read_line never failed }
+  claim fails == io.Reader.read_line failed _
   claim play_from.calls.size == 1
   claim fails == play_from failed _
   claim if succeeds { last play_from returned played and identical(played, result) }
