@@ -27,9 +27,29 @@ When the tune ends, the game prints the surviving braid and counts it. Here is p
     tmp/main --red human                         # two people
     tmp/main --red sharp --blue steady --seed 5  # watch a game
     tmp/main --beats 24                          # a longer tune than the usual 16
+    tmp/main --match 3                           # three rounds, with the teams swapped in each
 
 Type a move as `B2 over R4`, `R4 under B2` or just `b2 r4`. You can also type `moves`, `hint`,
 `braid`, `help` or `quit`. The easy, steady and sharp computers look 1, 4 and 8 beats ahead.
+
+## Matches
+
+Blue has the last move, which is an advantage. `--match N` evens that out over N rounds. The player
+that `--red` gives is Home, and the other is Away. A round is two dances from the same ring: Home is
+Red in the first and Blue in the second, and a computer keeps its level. Round 1 uses the printed
+seed, and each later round the next number, with 0 after the largest. Each dance is just the single
+game that its seed, its players and your moves give.
+
+Only total points decide the match, however many dances each player has won:
+
+    Round 1, dance 1: Home 4 as Red, Away 2 as Blue
+    Round 1, dance 2: Home 4 as Blue, Away 3 as Red
+    Total: Home 8, Away 5
+    Home wins the match by 3.
+
+Type `score` to see this card, which lists the finished dances. If a person plays, the match waits
+for Enter between dances. There `braid` draws the dance that has just ended, and `score`, `help` and
+`quit` work too. Quitting, or the end of the input, stops the whole match with no winner.
 
 ## What's proved, and what's tested
 
@@ -58,9 +78,18 @@ Proved:
   src/position.stet defines best play.
 - Play starts from the dealt ring, and goes on until the tune ends, a person quits or the input
   ends. A question or a mistake doesn't cost the beat, and an allowed move is never asked for again.
-- During play, nothing but drawing the braid can panic, short of running out of memory or stack.
-- Input that can't be read exits with 1, and a game that's finished or stopped exits with 0,
-  provided that its output could be written.
+- In a match, both dances of a round are dealt afresh from that round's seed, with Home as Red and
+  then as Blue. A dance's seed, tune and players depend only on how many dances came before it.
+- The card has every finished dance and no other, with each player's points from the team that they
+  had. The totals are its sums.
+- A match has a winner or is a draw exactly when both dances of every round are finished. The winner
+  has the higher total, and wins by the difference.
+- Only quitting or the end of the input leaves a match unfinished, and no dance follows that. The
+  wait between dances goes on only at a blank line. Two computers never read a line.
+- During play, nothing can panic but drawing the braid, or adding a dance to a card whose total
+  would pass the largest integer, short of running out of memory or stack.
+- Input that can't be read exits with 1, and a game or match that's finished or stopped exits with
+  0, provided that its output could be written.
 
 The proofs don't say what a typed option or command means, or how anything is put into words or
 drawn. They take each ribbon's team and width from src/ribbons.stet.
@@ -71,10 +100,15 @@ Only tested:
 - All that's printed. Generated games are compared with a separate referee, for every board, list
   of moves, call and verdict. The braid is read back stroke by stroke, to check its crossings,
   captions and sums, and that drawing it doesn't panic.
+- That each dance of a match prints what its single game does, whatever was typed before it. Random
+  matches are compared whole with a referee that runs the single games and counts their braids.
+- That a match starts from the printed seed, that it waits when a person plays, and which lines are
+  blank.
+- That a match of 20,000 rounds doesn't stall, and that one of a billion starts at once.
 - That each question gets its answer, and that quitting shows the braid so far.
 - That tunes of 16,000 beats don't stall, whichever part of the ring stands still.
 - That a seed repeats its game, whatever hints are asked for, and that every order can be dealt.
 - Canceling as the dance goes leaves the same braid as canceling at the count.
 
-Checked at run time: no dancer is dealt twice, the tune has an even number of beats, and each
-crossing that's drawn is of two neighbors.
+Checked at run time: no dancer is dealt twice, the tune has an even number of beats, a match has
+at least one round, and each crossing that's drawn is of two neighbors.
