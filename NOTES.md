@@ -2,7 +2,11 @@
 
 ## Open questions about the spec
 
-None.
+- Should `--to N` end in the middle of a round? The ticket ends the match "once a player's total on
+  the scorecard has reached N", which can happen in a round's first dance. Rule 7 forbids a winner
+  then, since only Away has had Blue's last move on that ring. The ticket doesn't name rule 7, and
+  none of its cases reaches N in a first dance. So the rule is kept: the round's second dance is
+  played, and then the higher total wins, even if the other player reached N first.
 
 ## Rules that must always hold
 
@@ -19,6 +23,9 @@ None.
    on every ring.
 8. My total is the sum of what my team scored in each finished dance's braid, whichever team I had.
 9. Short of stopping, nothing done in one dance, or between dances, changes another.
+10. A match to N has a winner or is a draw only if somebody's total is at least N.
+11. Playing to N points never changes a dance. Each is the one that `--match` gives for the same
+    seed, players and moves.
 
 ## Other rules
 
@@ -60,3 +67,14 @@ None.
 - Only total points decide a match, however many dances each player has won.
 - Quitting, or the end of the input, stops the whole match, prints the card, names no winner and
   exits with 0. It prints the braid so far during a dance, and no braid between dances.
+
+### A match to a number of points
+
+- `--to N` plays a match that ends with the first round after which a total is N or more. Points in
+  a dance that's still going don't count. There's no limit on the rounds that it may take.
+- The higher total wins, also when both have reached N, and equal totals are a draw.
+- Stopping before that round's second dance is finished names no winner, even with N on the card.
+- The opening says "to 50 points" or "to 1 point", and headings leave out the number of rounds. The
+  rest is as in any match.
+- N is a whole number from 1 to 9223372036854775807. Anything else is a wrong option, and so is
+  giving both `--to` and `--match`.
