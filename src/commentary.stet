@@ -94,7 +94,8 @@ pub fn ending(game: Game) -> List<Text> {
 // Introduces the next dance of a match.
 pub fn heading(card: Scorecard) -> Text {
   leg = card.leg()
-  "Round {card.round()} of {card.rounds}, dance {leg.number} (seed {card.seed()}): "
+  of_rounds = if card.length is :over(rounds) { " of {rounds}" } else { "" }
+  "Round {card.round()}{of_rounds}, dance {leg.number} (seed {card.seed()}): "
     + "Home is {leg.home.title}, and Away is {leg.away.title}."
 }
 

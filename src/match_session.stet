@@ -113,9 +113,11 @@ pub fn play(
     Scorecard.record,
   ]
 
-  var card = Scorecard(rounds, first_seed)
+  var card = Scorecard(:over(rounds), first_seed)
   loop {
-    invariant card.rounds == rounds and card.first_seed == first_seed and not card.is_finished()
+    invariant card.length == :over(rounds)
+      and card.first_seed == first_seed
+      and not card.is_finished()
     invariant card.entries.size == session.play.calls.size and is_true_record(card)
     invariant every session.play returned dance { dance.is_over() }
     invariant ask_to_go_on never returned false and io.Reader.read_line never failed

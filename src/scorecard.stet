@@ -3,6 +3,10 @@ import ./game { Game }
 import ./ribbons { Team }
 
 pub type Rounds = Int where it >= 1, "must be a whole number from 1 up"
+pub type Points = Int where it >= 1, "must be a whole number from 1 up"
+
+// A match is played over a number of rounds, or to a number of points.
+pub type Length = over(Rounds) | to(Points)
 
 // The two players of a match, who keep these names when they change teams.
 pub table Side | title: Str {
@@ -27,7 +31,7 @@ pub type Outcome = unfinished | draw | win(Side, Int)
 
 // The totals are kept as it goes, so that a long match doesn't add up the card after every dance.
 pub type Scorecard {
-  pub readonly rounds: Rounds,
+  pub readonly length: Length,
   pub readonly first_seed: Int,
   pub readonly entries: List<Entry>,
   pub readonly home_total: Int,
@@ -38,21 +42,29 @@ pub type Scorecard {
   claim @home_total >= 0 and @away_total >= 0
 
   // Each round has its first dance and then its second, and there's none after the last round.
-  claim @entries.size <= 2 * @rounds
+  claim if @length is :over(rounds) { @entries.size <= 2 * rounds }
   claim every at, entry in @entries {
     entry.round == at / 2 + 1 and (entry.leg == :first) == (at % 2 == 0)
   }
 
-pub fn Scorecard.new(rounds: Rounds, first_seed: Int) -> Scorecard {
-  claim result.rounds == rounds and result.first_seed == first_seed and result.entries.is_empty()
+pub fn Scorecard.new(length: Length, first_seed: Int) -> Scorecard {
+  claim result.length == length and result.first_seed == first_seed and result.entries.is_empty()
 
-  Scorecard { rounds, first_seed, entries: [], home_total: 0, away_total: 0 }
+  Scorecard { length, first_seed, entries: [], home_total: 0, away_total: 0 }
 }
 
+// Reaching the points in a round's first dance doesn't finish a match, since only one player has
+// had the last move on that ring.
 pub fn Scorecard.is_finished(self) -> Bool {
-  claim result == (@entries.size == 2 * @rounds)
+  claim result == match @length {
+    :over(rounds) => @entries.size == 2 * rounds
+    :to(points) => @entries.size % 2 == 0 and (@home_total >= points or @away_total >= points)
+  }
 
-  @entries.size / 2 == @rounds
+  match @length {
+    :over(rounds) => @entries.size / 2 == rounds
+    :to(points) => @leg() == :first and max(@home_total, @away_total) >= points
+  }
 }
 
 // The round, leg and seed are those of the first dance that isn't on the card.
@@ -79,7 +91,7 @@ pub fn Scorecard.seed(self) -> Int {
 pub fn Scorecard.record(edit self, dance: Game) {
   proved require dance.is_over() and not @is_finished()
 
-  claim @rounds == old @rounds and @first_seed == old @first_seed
+  claim @length == old @length and @first_seed == old @first_seed
 
   // Home gets Red's points in a round's first dance, and Blue's in its second.
   spec at = (old @entries).size
@@ -96,7 +108,7 @@ pub fn Scorecard.record(edit self, dance: Game) {
 }
 
 pub fn Scorecard.outcome(self) -> Outcome {
-  claim (result == :unfinished) == (@entries.size < 2 * @rounds)
+  claim (result == :unfinished) == not @is_finished()
   claim match result {
     :unfinished => true
     :draw => @home_total == @away_total
