@@ -4,7 +4,7 @@ import io
 import ./commands
 import ./game { Beats }
 import ./match_session
-import ./scorecard { Rounds }
+import ./scorecard { Length, Points, Rounds }
 import ./session { Player }
 
 // Over and Under the Maypole, a weaving duel.
@@ -17,10 +17,24 @@ data Options {
   // play a match of N rounds, in which the higher total wins. Each round's
   // ring is danced twice, with the teams swapped
   rounds: Rounds?,
-}
+
+  // play a match to N points, in place of --match. It ends with the round in
+  // which a total reaches N, and the higher total wins
+  points: Points?,
+} where rounds is none or points is none, "--to and --match can't be given together"
 
 Options is cli.Cli {
-  red as "--red", blue as "--blue", beats as "--beats N", seed as "--seed N", rounds as "--match N"
+  red as "--red",
+  blue as "--blue",
+  beats as "--beats N",
+  seed as "--seed N",
+  rounds as "--match N",
+  points as "--to N"
+}
+
+// This is none for a single game.
+fn Options.match_length(self) -> Length? {
+  if @rounds is some(rounds) { :over(rounds) } else { :to(try @points) }
 }
 
 // A fresh seed is short, so that it's easy to type again.
@@ -28,26 +42,32 @@ const fresh_seeds = 1_000_000
 
 fn print_opening(options: Options, seed: Int) {
   Console.print("Over and Under the Maypole (seed {seed})")
-  if options.rounds is some(rounds) {
-    length = if rounds == 1 { "1 round" } else { "{rounds} rounds" }
-    Console.print("Home ({options.red.name}) against Away ({options.blue.name}), over {length}")
+  if options.match_length() is some(length) {
+    how_long = match length {
+      :over(1) => "over 1 round"
+      :over(rounds) => "over {rounds} rounds"
+      :to(1) => "to 1 point"
+      :to(points) => "to {points} points"
+    }
+
+    Console.print("Home ({options.red.name}) against Away ({options.blue.name}), {how_long}")
   } else {
     Console.print("Red ({options.red.name}) against Blue ({options.blue.name})")
   }
 
   if options.red == :human or options.blue == :human {
-    Console.print("\n{commands.help(is_match: options.rounds is not none)}")
+    Console.print("\n{commands.help(is_match: options.match_length() is not none)}")
   }
 }
 
 fn play(options: Options, seed: Int) {
-  claim (match_session.play called) == (options.rounds is not none)
+  claim (match_session.play called) == (options.rounds is not none or options.points is not none)
   claim fails == io.Reader.read_line failed _
 
   Options { red, blue, beats, .. } = options
   var input = io.stdin()
-  match options.rounds {
-    some(rounds) => match_session.play(rounds, seed, beats, red, blue, edit input)
+  match options.match_length() {
+    some(length) => match_session.play(length, seed, beats, red, blue, edit input)
     none => _ = session.play(seed, beats, red, blue, none, edit input)
   }
 }
@@ -55,13 +75,19 @@ fn play(options: Options, seed: Int) {
 fn main() -> u8 {
   claim before session.play(_, beats, red, blue, _, _) {
     any cli.read<Options>(_, _, _, _, _) returned asked {
-      beats == asked.beats and if asked.rounds is none { red == asked.red and blue == asked.blue }
+      beats == asked.beats
+        and if asked.rounds is none and asked.points is none {
+          red == asked.red and blue == asked.blue
+        }
     }
   }
 
-  claim before match_session.play(rounds, _, _, home, away, _) {
+  claim before match_session.play(length, _, _, home, away, _) {
     any cli.read<Options>(_, _, _, _, _) returned asked {
-      asked.rounds == rounds and home == asked.red and away == asked.blue
+      home == asked.red and away == asked.blue and match length {
+        :over(rounds) => asked.rounds == rounds and asked.points is none
+        :to(points) => asked.points == points and asked.rounds is none
+      }
     }
   }
 

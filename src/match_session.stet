@@ -4,7 +4,7 @@ import ./braid
 import ./commands
 import ./commentary
 import ./game { Beats, Game }
-import ./scorecard { Rounds, Scorecard }
+import ./scorecard { Length, Scorecard }
 import ./session { Player }
 
 // Asks until a blank line is typed. Returns false if the players quit or the input ends.
@@ -58,7 +58,7 @@ spec fn is_true_record(card: Scorecard) -> Bool {
 }
 
 pub fn play(
-  rounds: Rounds,
+  length: Length,
   first_seed: Int,
   beats: Beats,
   home: Player,
@@ -69,7 +69,7 @@ pub fn play(
   claim before session.play(seed, tune, red, blue, _, _) {
     danced = session.play.calls.size
     counted = first_seed + danced / 2
-    danced < 2 * rounds
+    (if length is :over(rounds) { danced < 2 * rounds })
       and seed == (if counted < 1 << 63 { counted } else { counted - (1 << 63) })
       and tune == beats
       and (red, blue) == if danced % 2 == 0 { (home, away) } else { (away, home) }
@@ -79,9 +79,11 @@ pub fn play(
 
   // There's a winner or a draw exactly when every dance of every round was finished.
   claim before commentary.match_verdict(outcome) {
-    (outcome != :unfinished)
-      == (session.play.calls.size == 2 * rounds
-        and every session.play returned dance { dance.is_over() })
+    if length is :over(rounds) {
+      (outcome != :unfinished)
+        == (session.play.calls.size == 2 * rounds
+          and every session.play returned dance { dance.is_over() })
+    }
   }
 
   claim before commentary.match_verdict(outcome) {
@@ -113,11 +115,9 @@ pub fn play(
     Scorecard.record,
   ]
 
-  var card = Scorecard(:over(rounds), first_seed)
+  var card = Scorecard(length, first_seed)
   loop {
-    invariant card.length == :over(rounds)
-      and card.first_seed == first_seed
-      and not card.is_finished()
+    invariant card.length == length and card.first_seed == first_seed and not card.is_finished()
     invariant card.entries.size == session.play.calls.size and is_true_record(card)
     invariant every session.play returned dance { dance.is_over() }
     invariant ask_to_go_on never returned false and io.Reader.read_line never failed
