@@ -4,7 +4,8 @@ import server/scenarios { run_command }
 
 pub const pause = "Press Enter for the next dance."
 
-pub data Terms { home: Text, away: Text, seed: Int, beats: Int, rounds: Int }
+pub type Limit = rounds(Int) | points(Int)
+pub data Terms { home: Text, away: Text, seed: Int, beats: Int, limit: Limit }
 
 // Adds up the crossings that are listed beside a braid, for the team with this initial.
 fn points_in(braid: Str, initial: u8) -> Int {
@@ -66,14 +67,22 @@ fn Referee.goes_on(edit self, braid: Str) -> Bool {
   }
 }
 
+fn Referee.is_last_round(self, round: Int) -> Bool {
+  match @terms.limit {
+    :rounds(rounds) => round == rounds
+    :points(points) => @home_points >= points or @away_points >= points
+  }
+}
+
 // Plays the dances, and returns the verdict.
 fn Referee.play(edit self) -> Text {
   stopped = "The match stops unfinished, with no winner."
   has_person = @terms.home == "human" or @terms.away == "human"
-  var seed = @terms.seed
-  for round in 1..=@terms.rounds {
+  out_of = if @terms.limit is :rounds(rounds) { " of {rounds}" } else { "" }
+  var seed = @terms.seed, round = 1
+  loop {
     for (number, home_team, away_team) in [(1, "Red", "Blue"), (2, "Blue", "Red")] {
-      @output += "\nRound {round} of {@terms.rounds}, dance {number} (seed {seed}): "
+      @output += "\nRound {round}{out_of}, dance {number} (seed {seed}): "
       @output += "Home is {home_team}, and Away is {away_team}.\n\n"
       braid = @dance(seed, number == 1) else return stopped
       (home, away) = (points_in(braid, home_team[0]), points_in(braid, away_team[0]))
@@ -82,14 +91,17 @@ fn Referee.play(edit self) -> Text {
       @lines += line
       @home_points += home
       @away_points += away
-      if round == @terms.rounds and number == 2 { break }
+      if number == 2 and @is_last_round(round) { return @verdict() }
       @output += "\n{line}{@totals()}"
       if has_person and not @goes_on(braid) { return stopped }
     }
 
     seed = seed.checked_add(1) else 0
+    round += 1
   }
+}
 
+fn Referee.verdict(self) -> Text {
   lead = @home_points - @away_points
   if lead == 0 { return "The match is a draw." }
   "{if lead > 0 { "Home" } else { "Away" }} wins the match by {lead.abs()}."

@@ -362,6 +362,27 @@ fn random_line(edit rng: random.Rng) -> Text {
   others[rng.below(others.size)]
 }
 
+// What a match prints after its two opening lines.
+fn play_match(terms: Terms, typed: [Text]) -> Text {
+  option = match terms.limit {
+    :rounds(rounds) => "--match {rounds}"
+    :points(points) => "--to {points}"
+  }
+
+  played = run_command(
+    "--red {terms.home} --blue {terms.away} --seed {terms.seed} --beats {terms.beats} {option}",
+    input: typed.map(line => "{line}\n").join(""),
+  )
+
+  expect played.exit_code == 0
+  played.stdout.split('\n').list()[2..].join("\n")
+}
+
+fn expect_same_as_referee(terms: Terms, typed: [Text]) {
+  rules = if terms.home == "human" or terms.away == "human" { "\n{match_help}\n" } else { "" }
+  expect play_match(terms, typed) == rules + expected_output(terms, match_help, typed)
+}
+
 test "whatever is typed, a match is the single games that its seeds, players and moves give"
     with scenarios {
   (home, away) = each(("human", "human"), ("human", "easy"), ("steady", "human"), ("easy", "sharp"))
@@ -370,15 +391,7 @@ test "whatever is typed, a match is the single games that its seeds, players and
   var rng = random.new(seed + i128(rounds) + home.size * away.size)
   typed = List.filled_by(rng.below(400), _ => random_line(edit rng))
   with_tool(() => {
-    played = run_command(
-      "--red {home} --blue {away} --seed {seed} --beats 4 --match {rounds}",
-      input: typed.map(line => "{line}\n").join(""),
-    )
-
-    rules = if home == "human" or away == "human" { "\n{match_help}\n" } else { "" }
-    dances = expected_output(Terms { home, away, seed, beats: 4, rounds }, match_help, typed)
-    expect played.exit_code == 0
-    expect played.stdout.split('\n').list()[2..].join("\n") == rules + dances
+    expect_same_as_referee(Terms { home, away, seed, beats: 4, limit: :rounds(rounds) }, typed)
   })
 }
 
@@ -582,5 +595,53 @@ test "score and quit work in a match to the most points" with scenarios {
       The match stops unfinished, with no winner.
 
       """
+  })
+}
+
+// Home has 4 points after the first dance.
+const to_four = "{two_people} --to 4"
+
+test "reaching the points in a round's first dance still leaves its second to decide the match"
+    with scenarios {
+  (second, ending) = each(
+    ("r2 b3\nb1 r4", "Total: Home 8, Away 5\nHome wins the match by 3.\n"),
+    ("r1 b4\nb3 r2", "Total: Home 6, Away 6\nThe match is a draw.\n"),
+    ("r1 b4\nr2 b3", "Total: Home 4, Away 9\nAway wins the match by 5.\n"),
+  )
+
+  with_tool(() => {
+    played = run_command(to_four, input: "r1 b4\nb3 r2\n\n{second}\n")
+    expect played.stdout.contains("Total: Home 4, Away 2\n{pause}\n\nRound 1, dance 2 (seed 1)")
+    expect played.exit_code == 0 and played.stdout.ends_with(ending)
+  })
+}
+
+test "so stopping before that second dance is finished names no winner" with scenarios {
+  input = "r1 b4\nb3 r2\n" + each("", "\n", "\nr2 b3\n") + each("", "quit\n")
+  with_tool(() => {
+    played = run_command(to_four, input: input)
+    expect played.exit_code == 0
+    expect played.stdout.ends_with(
+      "Total: Home 4, Away 2\nThe match stops unfinished, with no winner.\n"
+    )
+  })
+}
+
+test "whatever is typed, a match to some points is the referee's, and is --match's for its rounds"
+    with scenarios {
+  (home, away) = each(("human", "human"), ("human", "easy"), ("steady", "human"), ("easy", "sharp"))
+  seed = each(-2, 404, Int.max_value() - 1)
+  points = each(1, 7, 20)
+  var rng = random.new(seed + i128(points) + home.size * away.size)
+  typed = List.filled_by(rng.below(400), _ => random_line(edit rng))
+  terms = Terms { home, away, seed, beats: 4, limit: :points(points) }
+  with_tool(() => {
+    expect_same_as_referee(terms, typed)
+
+    // The match over rounds gets one to spare if this one was stopped.
+    played = play_match(terms, typed)
+    rounds = played.count(", dance 1 (seed ") + played.count("The match stops")
+    over_rounds = play_match(Terms { ..terms, limit: :rounds(rounds) }, typed)
+    expect played == over_rounds.replace(" of {rounds}, dance", ", dance")
   })
 }
