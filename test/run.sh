@@ -93,10 +93,19 @@ expected=$(awk '
 [ "$(tail -n 2 rounds | head -n 1)" = "$expected" ] || fail "the match should end with: $expected"
 [ "$(grep -c '^The tune ends' rounds)" = 40000 ] || fail "every round should have two dances"
 
-# A match of a billion rounds starts at once.
-timeout 10 "$PROGRAM" --match 1000000000 --seed 1 < /dev/null > billion
-[ "$(tail -n 1 billion)" = "The match stops unfinished, with no winner." ] ||
-  fail "the end of the input should stop a match"
+# Playing to that match's higher total gives the same match, without the number of rounds.
+points=$(echo "$expected" | tr -cs '0-9' '\n' | sort -n | tail -n 1)
+timeout 60 "$PROGRAM" --red easy --blue easy --beats 4 --seed 1 --to "$points" < . > points ||
+  fail "a match to many points shouldn't stall"
+sed -e "2s/over 20000 rounds/to $points points/" -e 's/ of 20000, dance/, dance/' rounds |
+  cmp -s - points || fail "a match to $points points should have the dances of --match 20000"
+
+# A match of a billion rounds, or to the most points, starts at once.
+for length in '--match 1000000000' '--to 9223372036854775807'; do
+  timeout 10 "$PROGRAM" $length --seed 1 < /dev/null > endless
+  [ "$(tail -n 1 endless)" = "The match stops unfinished, with no winner." ] ||
+    fail "the end of the input should stop a match with $length"
+done
 
 # A huge line that isn't text is just another mistake.
 head -c 10000000 /dev/zero | tr '\0' '\377' | "$PROGRAM" --seed 1 > garbled
