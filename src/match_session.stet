@@ -57,6 +57,16 @@ spec fn is_true_record(card: Scorecard) -> Bool {
     }
 }
 
+// Every ring that was dealt has been danced to the end both ways, and there was at least one.
+spec fn has_finished_round() -> Bool {
+  danced = session.play.calls.size
+  danced > 0 and danced % 2 == 0 and every session.play returned dance { dance.is_over() }
+}
+
+spec fn has_reached(card: Scorecard, points: Int) -> Bool {
+  card.home_total >= points or card.away_total >= points
+}
+
 pub fn play(
   length: Length,
   first_seed: Int,
@@ -77,13 +87,33 @@ pub fn play(
 
   claim before commentary.totals(card) { is_true_record(card) }
 
-  // There's a winner or a draw exactly when every dance of every round was finished.
+  // Over rounds, there's a winner or a draw exactly when every dance of every round was finished.
   claim before commentary.match_verdict(outcome) {
     if length is :over(rounds) {
       (outcome != :unfinished)
         == (session.play.calls.size == 2 * rounds
           and every session.play returned dance { dance.is_over() })
     }
+  }
+
+  // To some points, it's exactly when a round was finished and the card has a total that high.
+  claim before commentary.match_verdict(outcome) {
+    if length is :to(points) {
+      last commentary.totals(card) returned _
+        and (outcome != :unfinished) == (has_finished_round() and has_reached(card, points))
+    }
+  }
+
+  // No round begins once the points have been reached.
+  claim before session.play(_, _, _, _, card, _) {
+    if length is :to(points) and session.play.calls.size % 2 == 0 {
+      card is some(so_far) and is_true_record(so_far) and not has_reached(so_far, points)
+    }
+  }
+
+  // Whatever ends a match, nobody loses it having had the last move less often than their rival.
+  claim before commentary.match_verdict(outcome) {
+    if outcome != :unfinished { has_finished_round() }
   }
 
   claim before commentary.match_verdict(outcome) {
