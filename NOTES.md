@@ -77,4 +77,4 @@
 - The opening says "to 50 points" or "to 1 point", and headings leave out the number of rounds. The
   rest is as in any match.
 - N is a whole number from 1 to 9223372036854775807. Anything else is a wrong option, and so is
-  giving both `--to` and `--match`.
+  giving both `--to` and `--match`. If an option's value is wrong as well, that's what is reported.

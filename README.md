@@ -28,6 +28,7 @@ When the tune ends, the game prints the surviving braid and counts it. Here is p
     tmp/main --red sharp --blue steady --seed 5  # watch a game
     tmp/main --beats 24                          # a longer tune than the usual 16
     tmp/main --match 3                           # three rounds, with the teams swapped in each
+    tmp/main --to 50                             # as many rounds as it takes to reach 50 points
 
 Type a move as `B2 over R4`, `R4 under B2` or just `b2 r4`. You can also type `moves`, `hint`,
 `braid`, `help` or `quit`. The easy, steady and sharp computers look 1, 4 and 8 beats ahead.
@@ -50,6 +51,12 @@ Only total points decide the match, however many dances each player has won:
 Type `score` to see this card, which lists the finished dances. If a person plays, the match waits
 for Enter between dances. There `braid` draws the dance that has just ended, and `score`, `help` and
 `quit` work too. Quitting, or the end of the input, stops the whole match with no winner.
+
+`--to N` plays the same match to N points, in place of a fixed number of rounds, so it can't be
+given with `--match`. The match ends with the round in which a total on the card reaches N. If that
+happens in a round's first dance, the second is still played, so that both players have had the last
+move on that ring. The higher total wins, also when both have reached N, and equal totals are a
+draw.
 
 ## What's proved, and what's tested
 
@@ -79,11 +86,14 @@ Proved:
 - Play starts from the dealt ring, and goes on until the tune ends, a person quits or the input
   ends. A question or a mistake doesn't cost the beat, and an allowed move is never asked for again.
 - In a match, both dances of a round are dealt afresh from that round's seed, with Home as Red and
-  then as Blue. A dance's seed, tune and players depend only on how many dances came before it.
+  then as Blue. A dance's seed, tune and players depend only on how many dances came before it,
+  and not on whether the match has `--match` or `--to`.
 - The card has every finished dance and no other, with each player's points from the team that they
   had. The totals are its sums.
-- A match has a winner or is a draw exactly when both dances of every round are finished. The winner
-  has the higher total, and wins by the difference.
+- A match of N rounds has a winner or is a draw exactly when both dances of every round are
+  finished. A match to N points does exactly when both dances of every round that was begun are
+  finished and a total is at least N, and no round begins once a total is that high. Either way, the
+  winner has the higher total, and wins by the difference.
 - Only quitting or the end of the input leaves a match unfinished, and no dance follows that. The
   wait between dances goes on only at a blank line. Two computers never read a line.
 - During play, nothing can panic but drawing the braid, or adding a dance to a card whose total
@@ -102,13 +112,16 @@ Only tested:
   captions and sums, and that drawing it doesn't panic.
 - That each dance of a match prints what its single game does, whatever was typed before it. Random
   matches are compared whole with a referee that runs the single games and counts their braids.
+  Those to N points are also compared whole with `--match`.
 - That a match starts from the printed seed, that it waits when a person plays, and which lines are
   blank.
-- That a match of 20,000 rounds doesn't stall, and that one of a billion starts at once.
+- That a match of 20,000 rounds doesn't stall, with `--match` or `--to`, and that one of a billion
+  rounds, or to the most points, starts at once.
 - That each question gets its answer, and that quitting shows the braid so far.
 - That tunes of 16,000 beats don't stall, whichever part of the ring stands still.
 - That a seed repeats its game, whatever hints are asked for, and that every order can be dealt.
 - Canceling as the dance goes leaves the same braid as canceling at the count.
 
-Checked at run time: no dancer is dealt twice, the tune has an even number of beats, a match has
-at least one round, and each crossing that's drawn is of two neighbors.
+Checked at run time: no dancer is dealt twice, the tune has an even number of beats, a match is
+either over at least one round or to at least one point, and each crossing that's drawn is of two
+neighbors.
