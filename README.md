@@ -86,23 +86,25 @@ Proved:
 - Play starts from the dealt ring, and goes on until the tune ends, a person quits or the input
   ends. A question or a mistake doesn't cost the beat, and an allowed move is never asked for again.
 - In a match, both dances of a round are dealt afresh from that round's seed, with Home as Red and
-  then as Blue. A dance's seed, tune and players depend only on how many dances came before it,
-  and not on whether the match has `--match` or `--to`.
+  then as Blue. From the same first seed, `--match` and `--to` give each dance the same seed, tune
+  and players, whatever happened in earlier dances.
 - The card has every finished dance and no other, with each player's points from the team that they
   had. The totals are its sums.
-- A match of N rounds has a winner or is a draw exactly when both dances of every round are
-  finished. A match to N points does exactly when both dances of every round that was begun are
-  finished and a total is at least N, and no round begins once a total is that high. Either way, the
-  winner has the higher total, and wins by the difference.
-- Only quitting or the end of the input leaves a match unfinished, and no dance follows that. The
-  wait between dances goes on only at a blank line. Two computers never read a line.
-- During play, nothing can panic but drawing the braid, or adding a dance to a card whose total
-  would pass the largest integer, short of running out of memory or stack.
+- A match of N rounds is decided exactly when both dances of every round are finished.
+- A match to N points is decided exactly when a round is finished with a total of at least N. No
+  round begins after that.
+- In a decided match, the higher total wins by the difference, and equal totals are a draw.
+- Only quitting or the end of the input leaves a match unfinished, and no dance follows that.
+- When a match waits between dances, only a blank line starts the next one. Two computers never read
+  a line.
+- Short of running out of memory or stack, play can't crash, except perhaps in drawing the braid or
+  adding a dance to the card. Those two are only tested.
 - Input that can't be read exits with 1, and a game or match that's finished or stopped exits with
   0, provided that its output could be written.
 
 The proofs don't say what a typed option or command means, or how anything is put into words or
-drawn. They take each ribbon's team and width from src/ribbons.stet.
+drawn. Nor do they say that play starts from the printed seed, or that a match to N points ever
+reaches N. They take each ribbon's team and width from src/ribbons.stet.
 
 Only tested:
 
