@@ -97,8 +97,13 @@ const match_help = """
   braid       draw the braid so far
   score       show the match's scorecard
   help        show this again
-  quit        stop the dance
+  quit        stop the whole match, with no winner
   """
+
+const single_help = match_help.lines()
+    .filter(line => not line.lower_ascii().contains("match"))
+    .join("\n")
+  + "\nquit        stop the dance"
 
 const match_reminder =
   `Type a move such as "R1 over B2", or moves, hint, braid, score, help or quit.`
@@ -131,9 +136,8 @@ test "a single game knows nothing of matches, and score is an unknown word in it
       Blue calls: B3 over R3 scores 3 for Blue.
       """)
 
-    help = match_help.lines().filter(line => not line.lower_ascii().contains("match")).join("\n")
-    expect played.stdout.contains("Red (easy) against Blue (human)\n\n{help}\n\nBeat 1 of 2")
-    expect run_command(arguments, input: "help\n").stdout.count(help) == 2
+    expect played.stdout.contains("Red (easy) against Blue (human)\n\n{single_help}\n\nBeat 1 of 2")
+    expect run_command(arguments, input: "help\n").stdout.count(single_help) == 2
   })
 }
 
@@ -267,6 +271,48 @@ test "between dances, braid, score and help work, and a move or a hint does noth
       Home wins the match by 1.
 
       """
+  })
+}
+
+test "a match's help warns that quit stops it all, at the start, in a dance and between two"
+    with scenarios {
+  asked = "Your move, Red (Home)."
+  with_tool(() => {
+    first = dance(1, two_people, "r1 b4\nb3 r2")
+    played = run_command("{two_people} --match 2", input: "help\nr1 b4\nb3 r2\n?\n\nr1 b4\nquit\n")
+    expect played.exit_code == 0
+    expect played.stdout == """
+      Over and Under the Maypole (seed 1)
+      Home (human) against Away (human), over 2 rounds
+
+      {match_help}
+
+      Round 1 of 2, dance 1 (seed 1): Home is Red, and Away is Blue.
+
+      {first.replace(asked, "{asked}\n{match_help}\n{asked}")}
+      Round 1, dance 1: Home 4 as Red, Away 2 as Blue
+      Total: Home 4, Away 2
+      {pause}
+      {match_help}
+      {pause}
+
+      Round 1 of 2, dance 2 (seed 1): Home is Blue, and Away is Red.
+
+      {dance(2, two_people, "r1 b4\nquit")}
+      Round 1, dance 1: Home 4 as Red, Away 2 as Blue
+      Total: Home 4, Away 2
+      The match stops unfinished, with no winner.
+
+      """
+  })
+}
+
+test "a single game's help says that quit stops the dance" with scenarios {
+  with_tool(() => {
+    played = run_command(two_people, input: "help\nr1 b4\nquit\n")
+    expect played.exit_code == 0 and played.stdout.count("\n{single_help}\n") == 2
+    expect played.stdout.contains("\nThe dance stops after 1 of 2 beats.")
+    expect played.stdout.ends_with("Red: 4\nBlue: 0\n")
   })
 }
 
