@@ -408,6 +408,23 @@ fn random_line(edit rng: random.Rng) -> Text {
   others[rng.below(others.size)]
 }
 
+test "wherever quit is typed, it stops just what every help before it said that it would"
+    with scenarios {
+  players = each("--red human", "--red easy", "--red human --blue easy")
+  length = each("", "--match 1", "--match 3", "--to 4", "--to 50")
+  var rng = random.new(each(0..4))
+  typed = List.filled_by(rng.below(80), _ => "help\n{random_line(edit rng)}\n").join("")
+  with_tool(() => {
+    played = run_command("{players} {length} --seed 1 --beats 4", input: "{typed}help\nquit\n")
+    promises = played.stdout.lines().filter(line => line.starts_with("quit "))
+    if played.stdout.ends_with("The match stops unfinished, with no winner.\n") {
+      expect Set.of(promises).keys() == ["quit        stop the whole match, with no winner"]
+    } else if played.stdout.contains("The dance stops after") {
+      expect Set.of(promises).keys() == ["quit        stop the dance"]
+    }
+  })
+}
+
 // What a match prints after its two opening lines.
 fn play_match(terms: Terms, typed: [Text]) -> Text {
   option = match terms.limit {
