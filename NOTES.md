@@ -67,6 +67,8 @@
 - Only total points decide a match, however many dances each player has won.
 - Quitting, or the end of the input, stops the whole match, prints the card, names no winner and
   exits with 0. It prints the braid so far during a dance, and no braid between dances.
+- So in a match, the help always says that `quit` will "stop the whole match, with no winner". A
+  single game's says "stop the dance".
 
 ### A match to a number of points
 

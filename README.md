@@ -119,7 +119,8 @@ Only tested:
   blank.
 - That a match of 20,000 rounds doesn't stall, with `--match` or `--to`, and that one of a billion
   rounds, or to the most points, starts at once.
-- That each question gets its answer, and that quitting shows the braid so far.
+- That each question gets its answer, that quitting shows the braid so far, and that it stops just
+  what the help says.
 - That tunes of 16,000 beats don't stall, whichever part of the ring stands still.
 - That a seed repeats its game, whatever hints are asked for, and that every order can be dealt.
 - Canceling as the dance goes leaves the same braid as canceling at the count.

@@ -32,18 +32,22 @@ const dance_commands = """
   braid       draw the braid so far
   """
 
-const match_command = "score       show the match's scorecard"
+const match_commands = """
+  score       show the match's scorecard
+  help        show this again
+  quit        stop the whole match, with no winner
+  """
 
-const other_commands = """
+const single_game_commands = """
   help        show this again
   quit        stop the dance
   """
 
 pub fn help(is_match: Bool) -> Text {
   if is_match {
-    "{rules}\n{match_rule}\n\n{dance_commands}\n{match_command}\n{other_commands}"
+    "{rules}\n{match_rule}\n\n{dance_commands}\n{match_commands}"
   } else {
-    "{rules}\n\n{dance_commands}\n{other_commands}"
+    "{rules}\n\n{dance_commands}\n{single_game_commands}"
   }
 }
 
