@@ -2,6 +2,7 @@
 // points that the other team could unravel.
 import random
 import ./game { Game }
+import ./outlook { Outlook }
 import ./position { Position }
 import ./weave { Crossing }
 
@@ -37,41 +38,44 @@ spec fn Choice.is_best_of(
     and (@gain >= high or every move in moves { position.worth(move, depth) <= @gain })
 }
 
-// Finds the move that gains most over the next `depth` beats against the best replies, by negamax
+// Finds the move that gains most over the outlook's beats against the best replies, by negamax
 // with alpha-beta pruning. The earliest of equally good moves is chosen, once they're sorted by
 // what they gain at once.
-fn search(game: Game, take moves: List<Crossing>, depth: Int, low: Int, high: Int) -> Choice? {
-  proved require is_window(low, high, depth), every move in moves { game.refusal(move) is none }
+fn search(outlook: Outlook, take moves: List<Crossing>, low: Int, high: Int) -> Choice? {
+  proved require is_window(low, high, outlook.depth),
+    every move in moves { outlook.position().allows(move) }
 
   claim never panics except ["deep recursion"]
-  claim if result is some(choice) { choice.gain.abs() <= 4 * depth }
+  claim if result is some(choice) { choice.gain.abs() <= 4 * outlook.depth }
   claim (result is none) == (old moves).is_empty()
   claim if result is some(choice) { (old moves).has(choice.move) }
 
-  spec position = game.position()
-  claim if result is some(choice) { choice.is_best_of(position, old moves, depth, low, high) }
+  spec position = outlook.position()
+  claim if result is some(choice) {
+    choice.is_best_of(position, old moves, outlook.depth, low, high)
+  }
 
-  moves.sort_by(move => -game.gain(move))
+  moves.sort_by(move => -outlook.gain(move))
   var best: Choice? = none, floor = low
   for at, move in moves {
     invariant (best is none) == (at == 0) and floor < high
     invariant floor == max(low, best?.gain else low)
     invariant if best is some(chosen) {
       moves.has(chosen.move)
-        and chosen.gain.abs() <= 4 * depth
-        and chosen.is_best_of(position, moves[..at], depth, low, high)
+        and chosen.gain.abs() <= 4 * outlook.depth
+        and chosen.is_best_of(position, moves[..at], outlook.depth, low, high)
     }
 
-    var gain = game.gain(move)
-    if depth > 1 {
-      gain -= reply_gain(game.after(move), depth - 1, gain - high, gain - floor)
+    var gain = outlook.gain(move)
+    if outlook.depth > 1 {
+      gain -= reply_gain(outlook.after(move), gain - high, gain - floor)
     }
 
     // Pruning only overrates a move that's already beaten.
-    prove if gain > floor { gain <= position.worth(move, depth) }
+    prove if gain > floor { gain <= position.worth(move, outlook.depth) }
 
     // It only underrates one that ends the search.
-    prove if gain < high { position.worth(move, depth) <= gain }
+    prove if gain < high { position.worth(move, outlook.depth) <= gain }
 
     if best is none or (best is some(chosen) and gain > chosen.gain) {
       best = Choice { move, gain }
@@ -85,17 +89,17 @@ fn search(game: Game, take moves: List<Crossing>, depth: Int, low: Int, high: In
 }
 
 // What the best reply gains, which is nothing if the tune has ended.
-fn reply_gain(game: Game, depth: Int, low: Int, high: Int) -> Int {
-  proved require is_window(low, high, depth)
+fn reply_gain(outlook: Outlook, low: Int, high: Int) -> Int {
+  proved require is_window(low, high, outlook.depth)
 
   claim never panics except ["deep recursion"]
-  claim result.abs() <= 4 * depth
+  claim result.abs() <= 4 * outlook.depth
 
-  spec position = game.position()
-  spec best = position.best_worth(position.moves(), depth)
+  spec position = outlook.position()
+  spec best = position.best_worth(position.moves(), outlook.depth)
   claim (result <= low or result <= best) and (result >= high or result >= best)
 
-  search(game, game.moves(), depth, low, high)?.gain else 0
+  search(outlook, outlook.moves(), low, high)?.gain else 0
 }
 
 pub fn choose(game: Game, level: Level, edit rng: random.Rng) -> Crossing {
@@ -107,7 +111,7 @@ pub fn choose(game: Game, level: Level, edit rng: random.Rng) -> Crossing {
 
   var moves = game.moves()
   rng.shuffle(edit moves)
-  best = search(game, moves, level.lookahead, -unbounded, unbounded) else {
+  best = search(Outlook(game, level.lookahead), moves, -unbounded, unbounded) else {
     panic("there's always a move until the tune ends")
   }
 

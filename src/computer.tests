@@ -60,7 +60,8 @@ test "it gives up a point to pin a crossing" {
   game = game_after([over(:r1, :b4), over(:b2, :r3), over(:r4, :b3), over(:r1, :b4)], beats: 6)
   var rng = random.new(each(0..10))
   expect choose(game, each(Level.steady, Level.sharp), edit rng) == over(:r4, :b2)
-  expect game.gain(over(:r4, :b2)) == 2 and game.gain(choose(game, :easy, edit rng)) == 3
+  outlook = Outlook(game, 1)
+  expect outlook.gain(over(:r4, :b2)) == 2 and outlook.gain(choose(game, :easy, edit rng)) == 3
 }
 
 // In each of the next three games, one move is best at the level's own depth. It isn't among the

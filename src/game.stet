@@ -54,6 +54,10 @@ pub fn Game.turn(self) -> Team {
   if @beats_danced % 2 == 0 { :red } else { :blue }
 }
 
+fn is_resting(move: Crossing, last_move: Crossing?) -> Bool {
+  last_move is some(last) and move.is_same_pair(last)
+}
+
 pub fn Game.refusal(self, move: Crossing) -> Refusal? {
   claim (result is none) == @position().allows(move)
 
@@ -66,8 +70,41 @@ pub fn Game.refusal(self, move: Crossing) -> Refusal? {
 
   if @is_over() { return :tune_ended }
   if not @weave.ring.are_neighbors(move.over, move.under) { return :not_neighbors }
-  if @last_move is some(last) and move.is_same_pair(last) { return :resting }
+  if is_resting(move, @last_move) { return :resting }
   none
+}
+
+// The swaps of any two neighbors but the pair that's resting, clockwise around the ring.
+pub fn open_moves(standing: Ring, last_move: Crossing?) -> List<Crossing> {
+  claim every move: Crossing {
+    result.has(move)
+      == (standing.are_neighbors(move.over, move.under)
+        and last_move != move
+        and last_move != Crossing { over: move.under, under: move.over })
+  }
+
+  claim not result.is_empty()
+
+  var moves = List<Crossing>()
+  for place in 0..places {
+    invariant every move: Crossing {
+      moves.has(move) == any done in 0..place {
+        standing.pair_at(done) == (move.over, move.under)
+          or standing.pair_at(done) == (move.under, move.over)
+      }
+    }
+
+    (left, right) = standing.pair_at(place)
+    moves.push(Crossing { over: left, under: right })
+    moves.push(Crossing { over: right, under: left })
+  }
+
+  moves.retain(move => not is_resting(move, last_move))
+
+  // These two pairs can't both be resting.
+  prove moves.has(Crossing { over: standing.dancers[0], under: standing.dancers[1] })
+    or moves.has(Crossing { over: standing.dancers[2], under: standing.dancers[3] })
+  moves
 }
 
 pub fn Game.moves(self) -> List<Crossing> {
@@ -75,15 +112,7 @@ pub fn Game.moves(self) -> List<Crossing> {
   claim every move: Crossing { result.has(move) == (@refusal(move) is none) }
   claim result.is_empty() == @is_over()
 
-  var moves = List<Crossing>()
-  for place in 0..places {
-    (left, right) = @weave.ring.pair_at(place)
-    moves.push(Crossing { over: left, under: right })
-    moves.push(Crossing { over: right, under: left })
-  }
-
-  moves.retain(move => @refusal(move) is none)
-  moves
+  if @is_over() { [] } else { open_moves(@weave.ring, @last_move) }
 }
 
 pub fn Game.dance(edit self, move: Crossing) {
@@ -124,7 +153,7 @@ pub fn Game.dance(edit self, move: Crossing) {
   // The computer plans with `gain`, so that has to agree with the real score.
   spec mover = (old self).turn()
   claim if succeeds {
-    @lead(mover) == (old self).lead(mover) + (old self).gain(move)
+    @lead(mover) == (old self).lead(mover) + (old self).position().gain(move)
   }
 
   if @refusal(move) is some(reason) { fail reason }
@@ -150,14 +179,6 @@ pub fn Game.lead(self, team: Team) -> Int {
   }
 
   @weave.score(team) - @weave.score(rival(team))
-}
-
-// How much a move would add to the lead of the team whose turn it is.
-pub fn Game.gain(self, move: Crossing) -> Int {
-  claim result == @position().gain(move)
-
-  worth = move.points_for(@turn()) - move.points_for(rival(@turn()))
-  if @weave.find_opposite(move) is none { worth } else { -worth }
 }
 
 // The team with more points, or none if they're level.

@@ -1,5 +1,5 @@
 // What best play means. This is for proofs alone, so it tries every move and recounts every score.
-// Game's methods are proved to agree with it.
+// The methods of Game and Outlook are proved to agree with it.
 import ./ribbons { Ribbon, Team, rival }
 import ./ring { Ring }
 import ./weave { Crossing, is_unpinned }

@@ -1,0 +1,198 @@
+// As much of a game as a search of a few beats can reach. It has a fixed size, so trying a move
+// takes no longer in a long braid than in a short one.
+import arrays
+import ./game { Game, open_moves }
+import ./position { Position }
+import ./ribbons { Ribbon, Team, rival }
+import ./ring { Ring, places }
+import ./weave { Crossing, is_unpinned }
+
+// This is the sharp computer's lookahead.
+const deepest = 8
+
+// How many beats ahead an outlook can see.
+type Depth = Int where 1 <= it <= deepest
+
+// One ribbon's last few crossings, newest first.
+type Recent = [Crossing?; deepest]
+
+// The crossing that this ribbon made `back` crossings before its last one.
+spec fn latest(crossings: [Crossing], ribbon: Ribbon, back: Int) -> Crossing? {
+  last = crossings.last() else return none
+  earlier = crossings[..crossings.size - 1]
+  if not last.involves(ribbon) { return latest(earlier, ribbon, back) }
+  if back == 0 { last } else { latest(earlier, ribbon, back - 1) }
+}
+
+// A ribbon's last crossing is the last one that involves it, and its others come before that.
+proof fn latest_is_last(crossings: [Crossing], ribbon: Ribbon, back: Int) {
+  require back >= 0
+
+  claim latest(crossings, ribbon, back)
+    == match crossings.find_last_where(crossing => crossing.involves(ribbon)) {
+      some(at) => if back == 0 { crossings[at] } else { latest(crossings[..at], ribbon, back - 1) }
+      none => none
+    }
+
+  if not crossings.is_empty() {
+    latest_is_last(crossings[..crossings.size - 1], ribbon, back)
+  }
+}
+
+// Taking out an unpinned crossing takes the last one from each of its ribbons, and no other's.
+proof fn latest_after_unraveling(crossings: [Crossing], at: Int, ribbon: Ribbon, back: Int) {
+  require is_unpinned(crossings, at, crossings.size), back >= 0
+
+  claim latest(crossings.without(at), ribbon, back)
+    == latest(crossings, ribbon, if crossings[at].involves(ribbon) { back + 1 } else { back })
+
+  if at < crossings.size - 1 {
+    earlier = crossings[..crossings.size - 1]
+    prove crossings.without(at)[..crossings.size - 2] == earlier.without(at)
+    latest_after_unraveling(earlier, at, ribbon, back)
+    if back > 0 { latest_after_unraveling(earlier, at, ribbon, back - 1) }
+  }
+}
+
+fn find_recent(crossings: [Crossing], ribbon: Ribbon, depth: Depth) -> Recent {
+  claim every back in 0..depth { result[back] == latest(crossings, ribbon, back) }
+
+  var recent: Recent = [none; deepest], end = crossings.size
+  for back in 0..depth {
+    invariant 0 <= end <= crossings.size
+    invariant every found in 0..back { recent[found] == latest(crossings, ribbon, found) }
+    invariant every left in back..depth {
+      recent[left] is none
+        and latest(crossings, ribbon, left) == latest(crossings[..end], ribbon, left - back)
+    }
+
+    prove every left in back..depth {
+      latest(crossings, ribbon, left)
+        == match crossings[..end].find_last_where(crossing => crossing.involves(ribbon)) {
+          some(at) => if left == back {
+            crossings[at]
+          } else {
+            latest(crossings[..at], ribbon, left - back - 1)
+          }
+          none => none
+        }
+    } by {
+      latest_is_last(crossings[..end], ribbon, left - back)
+    }
+
+    end = crossings[..end].find_last_where(crossing => crossing.involves(ribbon)) else break
+    recent[back] = crossings[end]
+  }
+
+  recent
+}
+
+fn recent_after(recent: Recent, move: Crossing, unravels: Bool) -> Recent {
+  [a, b, c, d, e, f, g, h] = recent
+  if unravels { [b, c, d, e, f, g, h, none] } else { [move, a, b, c, d, e, f, g] }
+}
+
+// A move unravels at most one of a ribbon's crossings, so `depth` beats can't get below the last
+// `depth` of them.
+pub type Outlook {
+  ring: Ring,
+  last_move: Crossing?,
+  beats_left: Int,
+  turn: Team,
+  pub readonly depth: Depth,
+  recent: [Recent; places],
+  crossings: ProofOnly<List<Crossing>>,
+}
+  claim every ribbon: Ribbon {
+    every back in 0..@depth {
+      @recent[Int(ribbon)][back] == latest(@crossings, ribbon, back)
+    }
+  }
+
+pub spec fn Outlook.position(self) -> Position {
+  Position {
+    ring: @ring,
+    crossings: @crossings,
+    last_move: @last_move,
+    beats_left: @beats_left,
+    turn: @turn,
+  }
+}
+
+pub fn Outlook.new(game: Game, depth: Depth) -> Outlook {
+  claim result.position() == game.position() and result.depth == depth
+
+  Outlook {
+    ring: game.weave.ring,
+    last_move: game.last_move,
+    beats_left: game.beats - game.beats_danced,
+    turn: game.turn(),
+    depth,
+    recent: arrays.map(Ribbon.all, ribbon => find_recent(game.weave.crossings, ribbon, depth)),
+    crossings: proof_only(game.weave.crossings),
+  }
+}
+
+pub fn Outlook.moves(self) -> List<Crossing> {
+  claim every move: Crossing { result.has(move) == @position().allows(move) }
+
+  if @beats_left > 0 { open_moves(@ring, @last_move) } else { [] }
+}
+
+fn Outlook.unravels(self, move: Crossing) -> Bool {
+  claim result == (@position().opposite(move) is not none)
+
+  proof latest_is_last(@crossings, move.over, 0)
+  proof latest_is_last(@crossings, move.under, 0)
+  @recent[Int(move.over)][0] == move and @recent[Int(move.under)][0] == move
+}
+
+// How much a move would add to the lead of the team whose turn it is.
+pub fn Outlook.gain(self, move: Crossing) -> Int {
+  claim result == @position().gain(move)
+
+  worth = move.points_for(@turn) - move.points_for(rival(@turn))
+  if @unravels(move) { -worth } else { worth }
+}
+
+// The outlook after this move, which sees one beat less.
+pub fn Outlook.after(self, move: Crossing) -> Outlook {
+  proved require @depth > 1, @position().allows(move)
+
+  claim result.position() == @position().after(move) and result.depth == @depth - 1
+
+  spec next = @position().after(move).crossings
+  unravels = @unravels(move)
+  prove every ribbon: Ribbon {
+    every back in 0..@depth {
+      latest(next, ribbon, back)
+        == if not move.involves(ribbon) {
+          latest(@crossings, ribbon, back)
+        } else if unravels {
+          latest(@crossings, ribbon, back + 1)
+        } else if back == 0 {
+          move
+        } else {
+          latest(@crossings, ribbon, back - 1)
+        }
+    }
+  } by {
+    if @position().opposite(move) is some(at) {
+      latest_after_unraveling(@crossings, at, ribbon, back)
+    }
+  }
+
+  var recent = @recent
+  recent[Int(move.over)] = recent_after(@recent[Int(move.over)], move, unravels)
+  recent[Int(move.under)] = recent_after(@recent[Int(move.under)], move, unravels)
+
+  Outlook {
+    ring: @ring.swapped(move.over, move.under),
+    last_move: move,
+    beats_left: @beats_left - 1,
+    turn: rival(@turn),
+    depth: @depth - 1,
+    recent,
+    crossings: proof_only(next),
+  }
+}
