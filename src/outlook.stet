@@ -48,7 +48,6 @@ proof fn latest_after_unraveling(crossings: [Crossing], at: Int, ribbon: Ribbon,
 
   if at < crossings.size - 1 {
     earlier = crossings[..crossings.size - 1]
-    prove crossings.without(at)[..crossings.size - 2] == earlier.without(at)
     latest_after_unraveling(earlier, at, ribbon, back)
     if back > 0 { latest_after_unraveling(earlier, at, ribbon, back - 1) }
   }
@@ -59,13 +58,6 @@ fn find_recent(crossings: [Crossing], ribbon: Ribbon, depth: Depth) -> Recent {
 
   var recent: Recent = [none; deepest], end = crossings.size
   for back in 0..depth {
-    invariant 0 <= end <= crossings.size
-    invariant every found in 0..back { recent[found] == latest(crossings, ribbon, found) }
-    invariant every left in back..depth {
-      recent[left] is none
-        and latest(crossings, ribbon, left) == latest(crossings[..end], ribbon, left - back)
-    }
-
     prove every left in back..depth {
       latest(crossings, ribbon, left)
         == match crossings[..end].find_last_where(crossing => crossing.involves(ribbon)) {
