@@ -18,7 +18,8 @@
 4. The printed braid leads from where the dancers began to where they stand now.
 5. The teams take turns, get as many moves as each other, and always have a move until the tune
    ends. A mistyped or refused move costs me nothing.
-6. The computer plays by my rules, and makes the best move that it can see.
+6. The computer plays by my rules, and makes the best move that it can see, however long the braid
+   is.
 7. A match names a winner only when every round is finished, and each player has had each team once
    on every ring.
 8. My total is the sum of what my team scored in each finished dance's braid, whichever team I had.
@@ -26,6 +27,8 @@
 10. A match to N has a winner or is a draw only if somebody's total is at least N.
 11. Playing to N points never changes a dance. Each is the one that `--match` gives for the same
     seed, players and moves.
+12. A long tune between easy or steady computers doesn't stall, whatever the seed: 16,000 beats take
+    about 10 seconds at most, and 64,000 under a minute.
 
 ## Other rules
 
@@ -35,8 +38,17 @@
   top, the two are twisted together, and both crossings stay.
 - Passing over a teammate scores nothing, though it still pins.
 - A dance may repeat itself, as two steady computers can in a long tune.
-- Tunes and typed lines have no limit. Each beat recounts the braid, so 64,000 beats take about 22
-  seconds. A line is held whole, in up to about ten times its size.
+- Tunes and typed lines have no limit. A line is held whole, in up to about ten times its size.
+- Each beat goes through the braid a few times, but the moves that a computer or a hint tries never
+  do. These are the longest times that were measured, over the seeds from 1 to 20:
+
+  | Players                           | 16,000 beats | 64,000 beats |
+  |-----------------------------------|-------------:|-------------:|
+  | two easy computers                |        0.3 s |        4.5 s |
+  | easy and steady, either way round |        1.2 s |        7.2 s |
+  | two steady computers              |        2.1 s |       12.4 s |
+
+  The sharp computer is much slower: two of them took 3.5 s for 200 beats from seed 1.
 - The teams begin standing alternately, each in a random order. The seed is printed, and the same
   seed and moves give the same game, whatever hints are asked for.
 - Red leads. A single game keeps Blue's advantage of the last move, so that's the person's team by

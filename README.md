@@ -121,7 +121,10 @@ Only tested:
   rounds, or to the most points, starts at once.
 - That each question gets its answer, that quitting shows the braid so far, and that it stops just
   what the help says.
-- That tunes of 16,000 beats don't stall, whichever part of the ring stands still.
+- That tunes of 16,000 beats don't stall, between two people or any pairing of easy and steady
+  computers, and that hints don't either, whichever part of the ring stands still.
+  slow/longest_tunes.sh tries those computers for 64,000 beats, and NOTES.md has their times.
+- Which of several equally good moves the computer makes.
 - That a seed repeats its game, whatever hints are asked for, and that every order can be dealt.
 - Canceling as the dance goes leaves the same braid as canceling at the count.
 

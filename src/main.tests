@@ -222,6 +222,21 @@ test "each team gets the computer that its option names" with scenarios {
   })
 }
 
+test "a seed settles every move of two computers, ties included" with scenarios {
+  with_tool(() => {
+    played = run_command("--red steady --blue steady --seed 2 --beats 32")
+    expect played.exit_code == 0 and played.stdout.ends_with(" = 35\nBlue wins by 1.\n")
+    expect moves_after(played.stdout, " calls: ") == [
+      "R1 over B4", "B2 over R2", "R3 over B1", "R1 over B4", "R1 over B3", "B1 over R3",
+      "R3 over B4", "B3 over R3", "B2 over R2", "B1 over R4", "R4 over B4", "B3 over R4",
+      "R2 over B2", "B1 over R2", "R2 over B4", "B3 over R2", "R1 over B2", "B2 over R3",
+      "R2 over B3", "B3 over R4", "R2 over B4", "B4 over R4", "B2 over R3", "B3 over R3",
+      "R4 over B4", "B1 over R2", "B3 over R3", "B2 over R3", "R4 over B3", "B2 over R4",
+      "B1 over R2", "B4 over R2",
+    ]
+  })
+}
+
 test "the computer's move is shown before the game waits for the person's" with scenarios {
   with_tool(() => {
     process = start_command("--seed 1", has_terminal: true)

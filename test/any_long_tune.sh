@@ -1,6 +1,7 @@
 #!/bin/sh
 # Checks that the search of the built program, $PROGRAM, doesn't slow down in a long braid, whoever
-# plays and whichever dancers stand still.
+# plays and whichever dancers stand still. The times are those of `stet test --thorough --scripts`.
+# Without --thorough, the build is about three times as slow.
 set -eu
 
 status=0

@@ -1,0 +1,20 @@
+#!/bin/sh
+# Times tunes of 64,000 beats between easy and steady computers, which takes about two minutes.
+# After `stet build`, run it as: PROGRAM=tmp/main slow/longest_tunes.sh
+set -eu
+
+game=$(mktemp)
+trap 'rm "$game"' EXIT
+
+for seed in 1 2 3 4; do
+  for red in easy steady; do
+    for blue in easy steady; do
+      start=$(date +%s)
+      timeout 60 "$PROGRAM" --red $red --blue $blue --beats 64000 --seed $seed > "$game" || {
+        echo "$red against $blue shouldn't stall from seed $seed"
+        exit 1
+      }
+      echo "$red against $blue, seed $seed, $(($(date +%s) - start)) s: $(tail -n 1 "$game")"
+    done
+  done
+done
