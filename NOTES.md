@@ -51,8 +51,8 @@
   The sharp computer is much slower: two of them took 3.5 s for 200 beats from seed 1.
 - The teams begin standing alternately, each in a random order. The seed is printed, and the same
   seed and moves give the same game, whatever hints are asked for.
-- Red leads. A single game keeps Blue's advantage of the last move, so that's the person's team by
-  default.
+- Red leads, and Blue has the last move. A single game isn't evened out: Blue has the advantage at
+  the usual 16 beats, so that's the person's team by default, and Red has it at 2 beats.
 - Points go to the team whose ribbon is on top, whoever called the move.
 - A pair rests after a swap that cancels, too. Either of them may still swap with someone else.
 - Loose crossings count at the end if nobody has canceled them. Equal scores are a draw.

@@ -35,11 +35,14 @@ Type a move as `B2 over R4`, `R4 under B2` or just `b2 r4`. You can also type `m
 
 ## Matches
 
-Blue has the last move, which is an advantage. `--match N` evens that out over N rounds. The player
-that `--red` gives is Home, and the other is Away. A round is two dances from the same ring: Home is
-Red in the first and Blue in the second, and a computer keeps its level. Round 1 uses the printed
-seed, and each later round the next number, with 0 after the largest. Each dance is just the single
-game that its seed, its players and your moves give.
+A single game favors one team. Blue has the last move, and between equal computers it wins more
+often at 4, 6, 8 and the usual 16 beats. At `--beats 2` the advantage is Red's.
+
+`--match N` evens that out over N rounds. The player that `--red` gives is Home, and the other is
+Away. A round is two dances from the same ring: Home is Red in the first and Blue in the second, and
+a computer keeps its level. Round 1 uses the printed seed, and each later round the next number,
+with 0 after the largest. Each dance is just the single game that its seed, its players and your
+moves give.
 
 Only total points decide the match, however many dances each player has won:
 
@@ -124,6 +127,7 @@ Only tested:
 - That tunes of 16,000 beats don't stall, between two people or any pairing of easy and steady
   computers, and that hints don't either, whichever part of the ring stands still.
   slow/longest_tunes.sh tries those computers for 64,000 beats, and NOTES.md has their times.
+- Which team wins more often, between steady computers.
 - Which of several equally good moves the computer makes.
 - That a seed repeats its game, whatever hints are asked for, and that every order can be dealt.
 - Canceling as the dance goes leaves the same braid as canceling at the count.

@@ -85,9 +85,9 @@ test "the sharp computer looks just 8 beats ahead" {
 }
 
 // Red's lead at the end of a game between two computers.
-fn duel(seed: Int, red: Level, blue: Level) -> Int {
+fn duel(seed: Int, red: Level, blue: Level, beats: Beats = 16) -> Int {
   var rng = random.new(seed)
-  var game = Game(ring.deal(edit rng), 16)
+  var game = Game(ring.deal(edit rng), beats)
   while not game.is_over() {
     game.dance(choose(game, if game.turn() == :red { red } else { blue }, edit rng))
   }
@@ -102,4 +102,15 @@ test "looking ahead wins, over both sides of the same rings" {
   }
 
   expect total >= 20
+}
+
+test "Red has the advantage in a tune of two beats" {
+  leads = List.filled_by(300, seed => duel(seed, :steady, :steady, 2))
+  expect leads.count(lead => lead > 0) == 150 and leads.count(lead => lead < 0) == 0
+}
+
+test "Blue wins more often in a tune of 4, 6, 8 or 16 beats" {
+  beats = each(4, 6, 8, 16)
+  leads = List.filled_by(50, seed => duel(seed, :steady, :steady, beats))
+  expect leads.count(lead => lead < 0) > leads.count(lead => lead > 0)
 }

@@ -237,6 +237,14 @@ test "a seed settles every move of two computers, ties included" with scenarios 
   })
 }
 
+test "the last move doesn't save Blue in a tune of two beats" with scenarios {
+  with_tool(() => {
+    played = run_command("--red steady --blue steady --seed 1 --beats 2")
+    expect moves_after(played.stdout, " calls: ") == ["R4 over B4", "B3 over R3"]
+    expect played.exit_code == 0 and played.stdout.ends_with("Red: 4\nBlue: 3\nRed wins by 1.\n")
+  })
+}
+
 test "the computer's move is shown before the game waits for the person's" with scenarios {
   with_tool(() => {
     process = start_command("--seed 1", has_terminal: true)
