@@ -61,6 +61,10 @@ happens in a round's first dance, the second is still played, so that both playe
 move on that ring. The higher total wins, also when both have reached N, and equal totals are a
 draw.
 
+Two computers of the same level always draw a match, by `--match` or `--to`, since a round's two
+dances are the same game with the names swapped. A match to watch needs two different levels, as in
+`--red sharp --blue steady --match 3`.
+
 ## What's proved, and what's tested
 
 Proved:
@@ -120,6 +124,7 @@ Only tested:
   Those to N points are also compared whole with `--match`.
 - That a match starts from the printed seed, that it waits when a person plays, and which lines are
   blank.
+- That two computers of the same level draw a match.
 - That a match of 20,000 rounds doesn't stall, with `--match` or `--to`, and that one of a billion
   rounds, or to the most points, starts at once.
 - That each question gets its answer, that quitting shows the braid so far, and that it stops just

@@ -54,6 +54,30 @@ test "two computers dance each ring both ways, and never wait or read input" wit
   })
 }
 
+test "a round between equal computers is one game with the names swapped" with scenarios {
+  arguments = "--red steady --blue steady --seed 2 --beats 4"
+  with_tool(() => {
+    played = run_command("{arguments} --match 1")
+    expect played.exit_code == 0 and played.stdout.count(single_game(arguments)) == 2
+    expect played.stdout.ends_with("""
+      Round 1, dance 1: Home 3 as Red, Away 4 as Blue
+      Round 1, dance 2: Home 4 as Blue, Away 3 as Red
+      Total: Home 7, Away 7
+      The match is a draw.
+
+      """)
+  })
+}
+
+test "so two computers of the same level draw any match" with scenarios {
+  level = each("easy", "steady", "sharp")
+  options = "--seed {each(0..4)} --beats 4 {each("--match 3", "--to 20")}"
+  with_tool(() => {
+    played = run_command("--red {level} --blue {level} {options}")
+    expect played.stdout.ends_with("The match is a draw.\n")
+  })
+}
+
 test "anything but a whole number of rounds from 1 up is a wrong option" with scenarios {
   rounds = each("0", "-1", "1.5", "two", "", "9223372036854775808")
   with_tool(() => {
