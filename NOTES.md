@@ -1,13 +1,5 @@
 # Notes
 
-## Open questions about the spec
-
-- Should `--to N` end in the middle of a round? The ticket ends the match "once a player's total on
-  the scorecard has reached N", which can happen in a round's first dance. Rule 7 forbids a winner
-  then, since only Away has had Blue's last move on that ring. The ticket doesn't name rule 7, and
-  none of its cases reaches N in a first dance. So the rule is kept: the round's second dance is
-  played, and then the higher total wins, even if the other player reached N first.
-
 ## Rules that must always hold
 
 1. A move swaps the two neighbors that it names, and nobody else. Canceling never changes where
@@ -86,7 +78,8 @@
 
 - `--to N` plays a match that ends with the first round after which a total is N or more. Points in
   a dance that's still going don't count. There's no limit on the rounds that it may take.
-- The higher total wins, also when both have reached N, and equal totals are a draw.
+- If N is reached in a first dance, the second is still played. Then the higher total wins, even if
+  the other player reached N first, and equal totals are a draw.
 - Stopping before that round's second dance is finished names no winner, even with N on the card.
 - The opening says "to 50 points" or "to 1 point", and headings leave out the number of rounds. The
   rest is as in any match.

@@ -693,6 +693,7 @@ test "reaching the points in a round's first dance still leaves its second to de
   (second, ending) = each(
     ("r2 b3\nb1 r4", "Total: Home 8, Away 5\nHome wins the match by 3.\n"),
     ("r1 b4\nb3 r2", "Total: Home 6, Away 6\nThe match is a draw.\n"),
+    ("r1 b4\nr2 b1", "Total: Home 4, Away 7\nAway wins the match by 3.\n"),
     ("r1 b4\nr2 b3", "Total: Home 4, Away 9\nAway wins the match by 5.\n"),
   )
 
