@@ -1,6 +1,5 @@
 // As much of a game as a search of a few beats can reach. It has a fixed size, so trying a move
 // takes no longer in a long braid than in a short one.
-import arrays
 import ./game { Game, open_moves }
 import ./position { Position }
 import ./ribbons { Ribbon, Team, rival }
@@ -114,13 +113,18 @@ pub spec fn Outlook.position(self) -> Position {
 pub fn Outlook.new(game: Game, depth: Depth) -> Outlook {
   claim result.position() == game.position() and result.depth == depth
 
+  var recent: [Recent; places] = [[none; deepest]; places]
+  for ribbon in Ribbon.all {
+    recent[Int(ribbon)] = find_recent(game.weave.crossings, ribbon, depth)
+  }
+
   Outlook {
     ring: game.weave.ring,
     last_move: game.last_move,
     beats_left: game.beats - game.beats_danced,
     turn: game.turn(),
     depth,
-    recent: arrays.map(Ribbon.all, ribbon => find_recent(game.weave.crossings, ribbon, depth)),
+    recent,
     crossings: proof_only(game.weave.crossings),
   }
 }
