@@ -38,9 +38,9 @@
   |-----------------------------------|-------------:|-------------:|
   | two easy computers                |        0.3 s |        4.5 s |
   | easy and steady, either way round |        1.2 s |        7.2 s |
-  | two steady computers              |        2.1 s |       12.4 s |
+  | two steady computers              |        2.4 s |       14.5 s |
 
-  The sharp computer is much slower: two of them took 3.5 s for 200 beats from seed 1.
+  The sharp computer is much slower: two of them took about 4 s for 200 beats from seed 1.
 - The teams begin standing alternately, each in a random order. The seed is printed, and the same
   seed and moves give the same game, whatever hints are asked for.
 - Red leads, and Blue has the last move. A single game isn't evened out: Blue has the advantage at
