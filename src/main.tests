@@ -6,13 +6,12 @@ import ./game { Game }
 import ./referee { Referee }
 import ./ring
 import ./samples { Step }
-
-fn with_tool(scene: fn()) { scenarios.run(main, autostart: false, scene) }
+import ./tool { printed_seed, two_people, with_tool }
 
 test "the seed that's printed deals the same ring again" with scenarios {
   with_tool(() => {
     first = run_command("")
-    seed = first.stdout.lines()[0].trim_prefix("Over and Under the Maypole (seed ").trim_suffix(")")
+    seed = printed_seed(first.stdout)
     expect first.exit_code == 0
     expect run_command("--seed {seed}") == first
   })
@@ -24,13 +23,10 @@ test "without --seed, each game gets a fresh one" with scenarios {
   })
 }
 
-// Seed 1 deals R1 B4 R4 B1 R2 B3 R3 B2.
-const two_people = "--seed 1 --red human"
-
 test "two people play a game in which a loose crossing is lost and a pinned one is kept"
     with scenarios {
   with_tool(() => {
-    played = run_command("{two_people} --beats 4", input: "r1 b4\nB1 over R2\nb1 under b3\nr1 b4")
+    played = run_command(two_people(beats: 4), input: "r1 b4\nB1 over R2\nb1 under b3\nr1 b4")
     expect played.exit_code == 0 and played.stderr == ""
     expect played.stdout.ends_with("""
       Blue calls: R1 over B4 again: the two crossings slide apart! Red loses 4.
@@ -60,7 +56,7 @@ test "two people play a game in which a loose crossing is lost and a pinned one 
 fn expect_same_as_referee(steps: [Step], beats: Beats) {
   var judge = Referee("R1 B4 R4 B1 R2 B3 R3 B2", beats)
   for step in steps { judge.try_swap(step.place, step.is_left_over) }
-  played = run_command("{two_people} --beats {beats}", input: judge.typed)
+  played = run_command(two_people(beats), input: judge.typed)
   lines = played.stdout.lines()
   first = lines.find_where(line => line.starts_with("Beat ")) else panic("no board")
   for at, line in judge.expected { expect lines[first + at] == line }
@@ -101,7 +97,7 @@ table Aside | line: Str | reply: Str {
 test "a question or a mistake gets an answer, and doesn't cost the beat" with scenarios {
   aside = each(Aside.all)
   with_tool(() => {
-    played = run_command("{two_people} --beats 2", input: "r1 b4\n{aside.line}\nb1 r2\n")
+    played = run_command(two_people(beats: 2), input: "r1 b4\n{aside.line}\nb1 r2\n")
     [_, answer, rest] = played.stdout.split_text("Your move, Blue.\n").list() else {
       panic("Blue should be asked twice")
     }
@@ -114,7 +110,7 @@ test "a question or a mistake gets an answer, and doesn't cost the beat" with sc
 test "asking for the braid shows the one that quitting would, with the crossings so far"
     with scenarios {
   with_tool(() => {
-    played = run_command(two_people, input: "r1 b4\nb1 r2\nbraid\n")
+    played = run_command(two_people(beats: 16), input: "r1 b4\nb1 r2\nbraid\n")
     [_, _, answer, ending] = played.stdout.split_text("Your move, Red.\n").list() else {
       panic("Red should be asked three times")
     }
@@ -137,7 +133,7 @@ test "the rules are shown first whenever a person plays" with scenarios {
 test "quitting, or the end of the input, shows the braid so far" with scenarios {
   input = each("r1 b4\n", "r1 b4\nquit\nb1 r2\n")
   with_tool(() => {
-    played = run_command("{two_people} --beats 2", input: input)
+    played = run_command(two_people(beats: 2), input: input)
     expect played.exit_code == 0 and played.stdout.contains("The dance stops after 1 of 2 beats.")
     expect played.stdout.ends_with("Red: 4\nBlue: 0\n")
   })
@@ -146,7 +142,7 @@ test "quitting, or the end of the input, shows the braid so far" with scenarios 
 test "input that can't be read is reported, and exits with 1" with scenarios {
   with_tool(() => {
     Stdin.read_into.answer_next(:failed(:denied))
-    played = run_command(two_people, input: "r1 b4\n")
+    played = run_command(two_people(beats: 16), input: "r1 b4\n")
     expect played.exit_code == 1 and played.stderr.starts_with(`maypole: "standard input": `)
     expect played.stdout.ends_with("Your move, Red.\n")
   })

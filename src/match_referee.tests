@@ -1,8 +1,7 @@
 // Works out what a match should print, from the rules in README.md and from what single games
 // print. It shares no code with the match, and counts the points from each printed braid.
 import server/scenarios { run_command }
-
-pub const pause = "Press Enter for the next dance."
+import ./wording { match_help, pause }
 
 pub type Limit = rounds(Int) | points(Int)
 pub data Terms { home: Text, away: Text, seed: Int, beats: Int, limit: Limit }
@@ -17,7 +16,6 @@ fn points_in(braid: Str, initial: u8) -> Int {
 
 type Referee {
   terms: Terms,
-  help: Text,
   typed: List<Text>,  // the lines that haven't been read yet
   lines: Text = "",   // the card's line for each finished dance
   home_points: Int = 0,
@@ -44,7 +42,7 @@ fn Referee.dance(edit self, seed: Int, is_home_red: Bool) -> Text? {
     @output += "Your move, {team} ({if (team == "Red") == is_home_red { "Home" } else { "Away" }}).\n"
     @output += match @read_line() else "quit" {
       "score" => @lines + @totals()
-      "help" => "{@help}\n"
+      "help" => "{match_help}\n"
       else => reply.replace("braid, help", "braid, score, help")
     }
   }
@@ -61,7 +59,7 @@ fn Referee.goes_on(edit self, braid: Str) -> Bool {
       "quit" => return false
       "braid" => @output += "{braid}\n"
       "score" => @output += @lines + @totals()
-      "help" => @output += "{@help}\n"
+      "help" => @output += "{match_help}\n"
       else => {}
     }
   }
@@ -108,8 +106,8 @@ fn Referee.verdict(self) -> Text {
 }
 
 // All that's printed after the opening lines and the rules.
-pub fn expected_output(terms: Terms, help: Str, typed: [Text]) -> Text {
-  var referee = Referee { terms, help, typed }
+pub fn expected_output(terms: Terms, typed: [Text]) -> Text {
+  var referee = Referee { terms, typed }
   verdict = referee.play()
   "{referee.output}\n{referee.lines}{referee.totals()}{verdict}\n"
 }

@@ -1,17 +1,10 @@
 // These tests play matches through the real main, on a simulated machine.
 import random
 import server/scenarios { becomes_true, run_command, start_command }
-import ./main
-import ./match_referee { Terms, expected_output, pause }
+import ./match_referee { Terms, expected_output }
 import ./ribbons { Ribbon }
-
-fn with_tool(scene: fn()) { scenarios.run(main.main, autostart: false, scene) }
-
-// What a single game prints, from its first board on.
-fn single_game(arguments: Str, input: Str = "") -> Text {
-  output = run_command(arguments, input: input).stdout
-  "Beat 1 " + (output.cut_text("Beat 1 ").1 else panic("no board"))
-}
+import ./tool { dance, printed_seed, single_game, two_people, with_tool }
+import ./wording { match_help, pause, single_help }
 
 test "two computers dance each ring both ways, and never wait or read input" with scenarios {
   with_tool(() => {
@@ -90,7 +83,7 @@ test "the seed that's printed gives the same match again" with scenarios {
   arguments = "--red easy --blue easy --beats 2 --match 2"
   with_tool(() => {
     first = run_command(arguments)
-    seed = first.stdout.lines()[0].trim_prefix("Over and Under the Maypole (seed ").trim_suffix(")")
+    seed = printed_seed(first.stdout)
     expect first.exit_code == 0 and run_command("{arguments} --seed {seed}") == first
   })
 }
@@ -101,33 +94,6 @@ test "--help describes matches" with scenarios {
     expect usage.contains("--match N") and usage.contains("with the teams swapped")
   })
 }
-
-const match_help = """
-  Each dancer holds a ribbon. R3 is Red's ribbon of width 3, and B1 is Blue's of width 1.
-  On your beat, swap any two neighbors, of either team, and say who passes over.
-
-  Scoring     A ribbon that passes over a rival scores the rival's width.
-  Unraveling  A new crossing is loose. If the pair swaps back with the same ribbon on
-              top, both crossings slide apart, and the points are lost.
-  Pinning     A crossing is pinned once either of its ribbons makes any other crossing.
-              If that pin is unraveled, it comes loose again.
-  Resting     A pair that has just swapped can't swap again on the next beat.
-  Winning     When the tune ends, the surviving crossings are counted, loose or pinned.
-  Match       Each ring is danced twice, with the teams swapped. The higher total wins.
-
-  R1 over B2  swap these two, with R1 on top (or type "r1 b2", or "B2 under R1")
-  moves       list your moves, and what each would do
-  hint        ask what the sharpest computer would do
-  braid       draw the braid so far
-  score       show the match's scorecard
-  help        show this again
-  quit        stop the whole match, with no winner
-  """
-
-const single_help = match_help.lines()
-    .filter(line => not line.lower_ascii().contains("match"))
-    .join("\n")
-  + "\nquit        stop the dance"
 
 const match_reminder =
   `Type a move such as "R1 over B2", or moves, hint, braid, score, help or quit.`
@@ -165,20 +131,10 @@ test "a single game knows nothing of matches, and score is an unknown word in it
   })
 }
 
-// What a single game prints, with the prompts that it has in a round's first or second dance.
-fn dance(number: Int, arguments: Str, input: Str) -> Text {
-  (red, blue) = if number == 1 { ("Home", "Away") } else { ("Away", "Home") }
-  single_game(arguments, input)
-    .replace("Your move, Red.", "Your move, Red ({red}).")
-    .replace("Your move, Blue.", "Your move, Blue ({blue}).")
-}
-
-// Seed 1 deals R1 B4 R4 B1 R2 B3 R3 B2.
-const two_people = "--red human --blue human --seed 1 --beats 2"
-
 test "two people play a round, with a pause between its dances" with scenarios {
   with_tool(() => {
-    played = run_command("{two_people} --match 1", input: "r1 b4\nb3 r2\n\nr2 b3\nb1 r4\n")
+    played =
+      run_command("{two_people(beats: 2)} --match 1", input: "r1 b4\nb3 r2\n\nr2 b3\nb1 r4\n")
     expect played.exit_code == 0 and played.stderr == ""
     expect played.stdout == """
       Over and Under the Maypole (seed 1)
@@ -188,14 +144,14 @@ test "two people play a round, with a pause between its dances" with scenarios {
 
       Round 1 of 1, dance 1 (seed 1): Home is Red, and Away is Blue.
 
-      {dance(1, two_people, "r1 b4\nb3 r2")}
+      {dance(1, two_people(beats: 2), "r1 b4\nb3 r2")}
       Round 1, dance 1: Home 4 as Red, Away 2 as Blue
       Total: Home 4, Away 2
       {pause}
 
       Round 1 of 1, dance 2 (seed 1): Home is Blue, and Away is Red.
 
-      {dance(2, two_people, "r2 b3\nb1 r4")}
+      {dance(2, two_people(beats: 2), "r2 b3\nb1 r4")}
       Round 1, dance 1: Home 4 as Red, Away 2 as Blue
       Round 1, dance 2: Home 4 as Blue, Away 3 as Red
       Total: Home 8, Away 5
@@ -207,8 +163,8 @@ test "two people play a round, with a pause between its dances" with scenarios {
 
 test "the round after the largest seed has seed 0, and one big win beats three small ones"
     with scenarios {
-  largest = "--red human --blue human --seed 9223372036854775807 --beats 2"
-  zero = "--red human --blue human --seed 0 --beats 2"
+  largest = two_people(beats: 2, seed: 9223372036854775807)
+  zero = two_people(beats: 2, seed: 0)
   input = "r4 b4\nb2 r3\n\nr2 b3\nb2 r4\n\nr1 b4\nb3 r3\n\nr1 b4\nr4 b3\n"
   with_tool(() => {
     played = run_command("{largest} --match 2", input: input)
@@ -302,8 +258,11 @@ test "a match's help warns that quit stops it all, at the start, in a dance and 
     with scenarios {
   asked = "Your move, Red (Home)."
   with_tool(() => {
-    first = dance(1, two_people, "r1 b4\nb3 r2")
-    played = run_command("{two_people} --match 2", input: "help\nr1 b4\nb3 r2\n?\n\nr1 b4\nquit\n")
+    first = dance(1, two_people(beats: 2), "r1 b4\nb3 r2")
+    played = run_command(
+      "{two_people(beats: 2)} --match 2",
+      input: "help\nr1 b4\nb3 r2\n?\n\nr1 b4\nquit\n",
+    )
     expect played.exit_code == 0
     expect played.stdout == """
       Over and Under the Maypole (seed 1)
@@ -322,7 +281,7 @@ test "a match's help warns that quit stops it all, at the start, in a dance and 
 
       Round 1 of 2, dance 2 (seed 1): Home is Blue, and Away is Red.
 
-      {dance(2, two_people, "r1 b4\nquit")}
+      {dance(2, two_people(beats: 2), "r1 b4\nquit")}
       Round 1, dance 1: Home 4 as Red, Away 2 as Blue
       Total: Home 4, Away 2
       The match stops unfinished, with no winner.
@@ -333,7 +292,7 @@ test "a match's help warns that quit stops it all, at the start, in a dance and 
 
 test "a single game's help says that quit stops the dance" with scenarios {
   with_tool(() => {
-    played = run_command(two_people, input: "help\nr1 b4\nquit\n")
+    played = run_command(two_people(beats: 2), input: "help\nr1 b4\nquit\n")
     expect played.exit_code == 0 and played.stdout.count("\n{single_help}\n") == 2
     expect played.stdout.contains("\nThe dance stops after 1 of 2 beats.")
     expect played.stdout.ends_with("Red: 4\nBlue: 0\n")
@@ -356,7 +315,7 @@ test "a match waits at a terminal until Enter is pressed" with scenarios {
 test "stopping in a dance prints its braid so far, and a card that leaves it out" with scenarios {
   rounds = each(1_000_000_000, Int.max_value())
   ending = each("", "quit\nb3 r2\n")
-  arguments = "--red human --blue human --seed 1 --beats 4"
+  arguments = two_people(beats: 4)
   moves = "r1 b4\nb3 r2\nr1 b4\nb2 r3\n"
   card = "Round 1, dance 1: Home 0 as Red, Away 5 as Blue\nTotal: Home 0, Away 5"
   asked = "Your move, Blue (Home)."
@@ -389,10 +348,10 @@ test "stopping between dances prints the card and no braid, even after a whole r
     with scenarios {
   input = "r1 b4\nb3 r2\n\nr2 b3\nb1 r4\n" + each("", "quit\n\nr2 b2\n")
   with_tool(() => {
-    played = run_command("{two_people} --match 2", input: input)
+    played = run_command("{two_people(beats: 2)} --match 2", input: input)
     expect played.exit_code == 0
     expect played.stdout.ends_with("""
-      {dance(2, two_people, "r2 b3\nb1 r4")}
+      {dance(2, two_people(beats: 2), "r2 b3\nb1 r4")}
       Round 1, dance 2: Home 4 as Blue, Away 3 as Red
       Total: Home 8, Away 5
       {pause}
@@ -409,7 +368,7 @@ test "stopping between dances prints the card and no braid, even after a whole r
 test "input that can't be read exits with 1, in a dance or between two" with scenarios {
   (typed, last_line) = each(("r1 b4\n", "Your move, Blue (Away)."), ("r1 b4\nb3 r2\n", pause))
   with_tool(() => {
-    process = start_command("{two_people} --match 1", has_terminal: true)
+    process = start_command("{two_people(beats: 2)} --match 1", has_terminal: true)
     expect becomes_true(1s, () => process.terminal_output().contains("Your move"))
 
     // One read is already waiting, and gets what's typed. The read after it fails.
@@ -467,7 +426,7 @@ fn play_match(terms: Terms, typed: [Text]) -> Text {
 
 fn expect_same_as_referee(terms: Terms, typed: [Text]) {
   rules = if terms.home == "human" or terms.away == "human" { "\n{match_help}\n" } else { "" }
-  expect play_match(terms, typed) == rules + expected_output(terms, match_help, typed)
+  expect play_match(terms, typed) == rules + expected_output(terms, typed)
 }
 
 test "whatever is typed, a match is the single games that its seeds, players and moves give"
@@ -507,7 +466,8 @@ test "a match to some points ends when a total is just that many, and both may g
   )
 
   with_tool(() => {
-    played = run_command("{two_people} --to {points}", input: "r1 b4\nb3 r2\n\n{second}\n")
+    played =
+      run_command("{two_people(beats: 2)} --to {points}", input: "r1 b4\nb3 r2\n\n{second}\n")
     expect played.exit_code == 0 and played.stderr == ""
     expect played.stdout == """
       Over and Under the Maypole (seed 1)
@@ -517,14 +477,14 @@ test "a match to some points ends when a total is just that many, and both may g
 
       Round 1, dance 1 (seed 1): Home is Red, and Away is Blue.
 
-      {dance(1, two_people, "r1 b4\nb3 r2")}
+      {dance(1, two_people(beats: 2), "r1 b4\nb3 r2")}
       Round 1, dance 1: Home 4 as Red, Away 2 as Blue
       Total: Home 4, Away 2
       {pause}
 
       Round 1, dance 2 (seed 1): Home is Blue, and Away is Red.
 
-      {dance(2, two_people, second)}
+      {dance(2, two_people(beats: 2), second)}
       Round 1, dance 1: Home 4 as Red, Away 2 as Blue
       Round 1, dance 2: Home {home} as Blue, Away {away} as Red
       {ending}
@@ -534,10 +494,10 @@ test "a match to some points ends when a total is just that many, and both may g
 }
 
 test "one point short, a match goes on to the next ring, and the higher total wins" with scenarios {
-  next_ring = "--red human --blue human --seed 2 --beats 2"
+  next_ring = two_people(beats: 2, seed: 2)
   input = "r1 b4\nb3 r2\n\nr2 b3\nb1 r4\n\nb2 r2\nr2 r4\n\nr1 b4\nb2 r2\n"
   with_tool(() => {
-    played = run_command("{two_people} --to 9", input: input)
+    played = run_command("{two_people(beats: 2)} --to 9", input: input)
     expect played.exit_code == 0
     expect played.stdout == """
       Over and Under the Maypole (seed 1)
@@ -547,14 +507,14 @@ test "one point short, a match goes on to the next ring, and the higher total wi
 
       Round 1, dance 1 (seed 1): Home is Red, and Away is Blue.
 
-      {dance(1, two_people, "r1 b4\nb3 r2")}
+      {dance(1, two_people(beats: 2), "r1 b4\nb3 r2")}
       Round 1, dance 1: Home 4 as Red, Away 2 as Blue
       Total: Home 4, Away 2
       {pause}
 
       Round 1, dance 2 (seed 1): Home is Blue, and Away is Red.
 
-      {dance(2, two_people, "r2 b3\nb1 r4")}
+      {dance(2, two_people(beats: 2), "r2 b3\nb1 r4")}
       Round 1, dance 2: Home 4 as Blue, Away 3 as Red
       Total: Home 8, Away 5
       {pause}
@@ -581,7 +541,7 @@ test "one point short, a match goes on to the next ring, and the higher total wi
 }
 
 test "points that slide apart before the count don't end a match" with scenarios {
-  arguments = "--red human --blue human --seed 1 --beats 4"
+  arguments = two_people(beats: 4)
   (first, second) = ("r1 b4\nb3 r2\nr1 b4\nb3 r2", "r1 b4\nb3 r2\nr1 b4\nr4 b1")
   with_tool(() => {
     played = run_command("{arguments} --to 1", input: "{first}\n\n{second}\n")
@@ -686,7 +646,7 @@ test "score and quit work in a match to the most points" with scenarios {
 }
 
 // Home has 4 points after the first dance.
-const to_four = "{two_people} --to 4"
+const to_four = "{two_people(beats: 2)} --to 4"
 
 test "reaching the points in a round's first dance still leaves its second to decide the match"
     with scenarios {
