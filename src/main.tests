@@ -1,4 +1,4 @@
-// These tests run the real main on a simulated machine.
+// Tests of single games, played through the real main on a simulated machine.
 import random
 import server/scenarios { becomes_true, run_command, start_command }
 import ./computer { Level }
@@ -6,22 +6,7 @@ import ./game { Game }
 import ./referee { Referee }
 import ./ring
 import ./samples { Step }
-import ./tool { printed_seed, two_people, with_tool }
-
-test "the seed that's printed deals the same ring again" with scenarios {
-  with_tool(() => {
-    first = run_command("")
-    seed = printed_seed(first.stdout)
-    expect first.exit_code == 0
-    expect run_command("--seed {seed}") == first
-  })
-}
-
-test "without --seed, each game gets a fresh one" with scenarios {
-  with_tool(() => {
-    expect run_command("").stdout.lines()[0] != run_command("").stdout.lines()[0]
-  })
-}
+import ./tool { two_people, with_tool }
 
 test "two people play a game in which a loose crossing is lost and a pinned one is kept"
     with scenarios {
@@ -120,16 +105,6 @@ test "asking for the braid shows the one that quitting would, with the crossings
   })
 }
 
-test "the rules are shown first whenever a person plays" with scenarios {
-  red = each("human", "easy")
-  blue = each("human", "easy")
-  with_tool(() => {
-    opening = run_command("--red {red} --blue {blue} --seed 1").stdout
-    expect opening.cut_text("Beat 1 ").0.contains("Each dancer holds a ribbon.")
-      == (red == "human" or blue == "human")
-  })
-}
-
 test "quitting, or the end of the input, shows the braid so far" with scenarios {
   input = each("r1 b4\n", "r1 b4\nquit\nb1 r2\n")
   with_tool(() => {
@@ -145,31 +120,6 @@ test "input that can't be read is reported, and exits with 1" with scenarios {
     played = run_command(two_people(beats: 16), input: "r1 b4\n")
     expect played.exit_code == 1 and played.stderr.starts_with(`maypole: "standard input": `)
     expect played.stdout.ends_with("Your move, Red.\n")
-  })
-}
-
-test "a wrong option exits with 2, before any dancing" with scenarios {
-  arguments = each("--red clever", "--blue", "--green easy", "--seed x", "--beats 2.0", "sharp")
-  with_tool(() => {
-    refused = run_command(arguments)
-    expect refused.exit_code == 2 and refused.stdout == "" and refused.stderr != ""
-  })
-}
-
-test "with no options, a person plays Blue against the steady computer for 16 beats"
-    with scenarios {
-  with_tool(() => {
-    expect run_command("--seed 2") == run_command("--seed 2 --red steady --blue human --beats 16")
-  })
-}
-
-test "a tune has to give both teams as many moves" with scenarios {
-  beats = each(0, 3, -2)
-  with_tool(() => {
-    refused = run_command("--beats {beats}")
-    expect refused.exit_code == 2
-      and refused.stdout == ""
-      and refused.stderr.contains("must be even")
   })
 }
 

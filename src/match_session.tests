@@ -2,9 +2,8 @@
 import random
 import server/scenarios { becomes_true, run_command, start_command }
 import ./match_referee { Terms, expected_output }
-import ./ribbons { Ribbon }
-import ./tool { dance, printed_seed, single_game, two_people, with_tool }
-import ./wording { match_help, pause, single_help }
+import ./tool { dance, random_line, single_game, two_people, with_tool }
+import ./wording { match_help, pause }
 
 test "two computers dance each ring both ways, and never wait or read input" with scenarios {
   with_tool(() => {
@@ -68,66 +67,6 @@ test "so two computers of the same level draw any match" with scenarios {
   with_tool(() => {
     played = run_command("--red {level} --blue {level} {options}")
     expect played.stdout.ends_with("The match is a draw.\n")
-  })
-}
-
-test "anything but a whole number of rounds from 1 up is a wrong option" with scenarios {
-  rounds = each("0", "-1", "1.5", "two", "", "9223372036854775808")
-  with_tool(() => {
-    refused = run_command("--match {rounds}")
-    expect refused.exit_code == 2 and refused.stdout == "" and refused.stderr.contains("--match")
-  })
-}
-
-test "the seed that's printed gives the same match again" with scenarios {
-  arguments = "--red easy --blue easy --beats 2 --match 2"
-  with_tool(() => {
-    first = run_command(arguments)
-    seed = printed_seed(first.stdout)
-    expect first.exit_code == 0 and run_command("{arguments} --seed {seed}") == first
-  })
-}
-
-test "--help describes matches" with scenarios {
-  with_tool(() => {
-    usage = run_command("--help").stdout
-    expect usage.contains("--match N") and usage.contains("with the teams swapped")
-  })
-}
-
-const match_reminder =
-  `Type a move such as "R1 over B2", or moves, hint, braid, score, help or quit.`
-
-test "in a dance, score, help and the reminder know of the match, and cost no beat" with scenarios {
-  (line, reply) = each(
-    ("score", "Total: Home 0, Away 0"),
-    (" SCORE ", "Total: Home 0, Away 0"),
-    ("help", match_help),
-    ("", match_reminder),
-    ("score now", match_reminder),
-  )
-
-  with_tool(() => {
-    played = run_command("--red human --seed 1 --match 1", input: "r1 b4\n{line}\n")
-    prompt = "Your move, Blue (Away).\n"
-    expect played.stdout.contains("{prompt}{reply}\n{prompt}\nThe dance stops after 1 of 16 beats.")
-  })
-}
-
-test "a single game knows nothing of matches, and score is an unknown word in it" with scenarios {
-  arguments = "--red easy --seed 1 --beats 2"
-  with_tool(() => {
-    played = run_command(arguments, input: "score\nb3 r3\n")
-    expect played == run_command(arguments, input: "jig\nb3 r3\n")
-    expect played.stdout.contains("""
-      Your move, Blue.
-      Type a move such as "R1 over B2", or moves, hint, braid, help or quit.
-      Your move, Blue.
-      Blue calls: B3 over R3 scores 3 for Blue.
-      """)
-
-    expect played.stdout.contains("Red (easy) against Blue (human)\n\n{single_help}\n\nBeat 1 of 2")
-    expect run_command(arguments, input: "help\n").stdout.count(single_help) == 2
   })
 }
 
@@ -254,51 +193,6 @@ test "between dances, braid, score and help work, and a move or a hint does noth
   })
 }
 
-test "a match's help warns that quit stops it all, at the start, in a dance and between two"
-    with scenarios {
-  asked = "Your move, Red (Home)."
-  with_tool(() => {
-    first = dance(1, two_people(beats: 2), "r1 b4\nb3 r2")
-    played = run_command(
-      "{two_people(beats: 2)} --match 2",
-      input: "help\nr1 b4\nb3 r2\n?\n\nr1 b4\nquit\n",
-    )
-    expect played.exit_code == 0
-    expect played.stdout == """
-      Over and Under the Maypole (seed 1)
-      Home (human) against Away (human), over 2 rounds
-
-      {match_help}
-
-      Round 1 of 2, dance 1 (seed 1): Home is Red, and Away is Blue.
-
-      {first.replace(asked, "{asked}\n{match_help}\n{asked}")}
-      Round 1, dance 1: Home 4 as Red, Away 2 as Blue
-      Total: Home 4, Away 2
-      {pause}
-      {match_help}
-      {pause}
-
-      Round 1 of 2, dance 2 (seed 1): Home is Blue, and Away is Red.
-
-      {dance(2, two_people(beats: 2), "r1 b4\nquit")}
-      Round 1, dance 1: Home 4 as Red, Away 2 as Blue
-      Total: Home 4, Away 2
-      The match stops unfinished, with no winner.
-
-      """
-  })
-}
-
-test "a single game's help says that quit stops the dance" with scenarios {
-  with_tool(() => {
-    played = run_command(two_people(beats: 2), input: "help\nr1 b4\nquit\n")
-    expect played.exit_code == 0 and played.stdout.count("\n{single_help}\n") == 2
-    expect played.stdout.contains("\nThe dance stops after 1 of 2 beats.")
-    expect played.stdout.ends_with("Red: 4\nBlue: 0\n")
-  })
-}
-
 test "a match waits at a terminal until Enter is pressed" with scenarios {
   with_tool(() => {
     process = start_command("--red easy --seed 1 --beats 2 --match 1", has_terminal: true)
@@ -380,34 +274,6 @@ test "input that can't be read exits with 1, in a dance or between two" with sce
   })
 }
 
-// Half of these lines are moves, of which about one in four is allowed.
-fn random_line(edit rng: random.Rng) -> Text {
-  if rng.below(300) == 0 { return "quit" }
-  if rng.below(2) == 0 {
-    return "{Ribbon.all[rng.below(8)].name} {Ribbon.all[rng.below(8)].name}"
-  }
-
-  others: List<Text> = ["", " \t", "score", "braid", "help", "moves", "hint", "jig"]
-  others[rng.below(others.size)]
-}
-
-test "wherever quit is typed, it stops just what every help before it said that it would"
-    with scenarios {
-  players = each("--red human", "--red easy", "--red human --blue easy")
-  length = each("", "--match 1", "--match 3", "--to 4", "--to 50")
-  var rng = random.new(each(0..4))
-  typed = List.filled_by(rng.below(80), _ => "help\n{random_line(edit rng)}\n").join("")
-  with_tool(() => {
-    played = run_command("{players} {length} --seed 1 --beats 4", input: "{typed}help\nquit\n")
-    promises = played.stdout.lines().filter(line => line.starts_with("quit "))
-    if played.stdout.ends_with("The match stops unfinished, with no winner.\n") {
-      expect Set.of(promises).keys() == ["quit        stop the whole match, with no winner"]
-    } else if played.stdout.contains("The dance stops after") {
-      expect Set.of(promises).keys() == ["quit        stop the dance"]
-    }
-  })
-}
-
 // What a match prints after its two opening lines.
 fn play_match(terms: Terms, typed: [Text]) -> Text {
   option = match terms.limit {
@@ -438,23 +304,6 @@ test "whatever is typed, a match is the single games that its seeds, players and
   typed = List.filled_by(rng.below(400), _ => random_line(edit rng))
   with_tool(() => {
     expect_same_as_referee(Terms { home, away, seed, beats: 4, limit: :rounds(rounds) }, typed)
-  })
-}
-
-test "anything but a whole number of points from 1 up is a wrong option, and so is --match with it"
-    with scenarios {
-  points = each("0", "-1", "1.5", "fifty", "", "9223372036854775808")
-  arguments = each("--to {points}", "--to 50 --match 3", "--match 3 --to 50")
-  with_tool(() => {
-    refused = run_command(arguments)
-    expect refused.exit_code == 2 and refused.stdout == "" and refused.stderr.contains("--to")
-  })
-}
-
-test "--help describes matches to a number of points" with scenarios {
-  with_tool(() => {
-    usage = run_command("--help").stdout
-    expect usage.contains("--to N") and usage.contains("play a match to N points")
   })
 }
 

@@ -1,6 +1,8 @@
 // Helpers for the tests that run the real main on a simulated machine.
+import random
 import server/scenarios { run_command }
 import ./main
+import ./ribbons { Ribbon }
 
 pub fn with_tool(scene: fn()) { scenarios.run(main.main, autostart: false, scene) }
 
@@ -25,4 +27,15 @@ pub fn dance(number: Int, arguments: Str, input: Str) -> Text {
   single_game(arguments, input)
     .replace("Your move, Red.", "Your move, Red ({red}).")
     .replace("Your move, Blue.", "Your move, Blue ({blue}).")
+}
+
+// Half of these lines are moves, of which about one in four is allowed.
+pub fn random_line(edit rng: random.Rng) -> Text {
+  if rng.below(300) == 0 { return "quit" }
+  if rng.below(2) == 0 {
+    return "{Ribbon.all[rng.below(8)].name} {Ribbon.all[rng.below(8)].name}"
+  }
+
+  others: List<Text> = ["", " \t", "score", "braid", "help", "moves", "hint", "jig"]
+  others[rng.below(others.size)]
 }

@@ -43,4 +43,7 @@ pub const match_help = """
   quit        stop the whole match, with no winner
   """
 
+pub const match_reminder =
+  `Type a move such as "R1 over B2", or moves, hint, braid, score, help or quit.`
+
 pub const pause = "Press Enter for the next dance."
