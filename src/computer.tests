@@ -1,7 +1,7 @@
 import ./game { Beats }
 import ./ribbons { Ribbon, Team }
 import ./ring
-import ./samples { game_after, over }
+import ./samples { duel, game_after, over }
 
 fn after(take game: Game, move: Crossing) -> Game {
   game.dance(move)
@@ -84,33 +84,23 @@ test "the sharp computer looks just 8 beats ahead" {
   expect choose(game, :sharp, edit rng) == over(:b3, :r2)
 }
 
-// Red's lead at the end of a game between two computers.
-fn duel(seed: Int, red: Level, blue: Level, beats: Beats = 16) -> Int {
-  var rng = random.new(seed)
-  var game = Game(ring.deal(edit rng), beats)
-  while not game.is_over() {
-    game.dance(choose(game, if game.turn() == :red { red } else { blue }, edit rng))
-  }
-
-  game.lead(:red)
-}
-
 test "looking ahead wins, over both sides of the same rings" {
   var total = 0
   for seed in 0..10 {
-    total += duel(seed, :steady, :easy) - duel(seed, :easy, :steady)
+    total += duel(seed, :steady, :easy).game.lead(:red)
+      + duel(seed, :easy, :steady).game.lead(:blue)
   }
 
   expect total >= 20
 }
 
 test "Red has the advantage in a tune of two beats" {
-  leads = List.filled_by(300, seed => duel(seed, :steady, :steady, 2))
+  leads = List.filled_by(300, seed => duel(seed, :steady, :steady, 2).game.lead(:red))
   expect leads.count(lead => lead > 0) == 150 and leads.count(lead => lead < 0) == 0
 }
 
 test "Blue wins more often in a tune of 4, 6, 8 or 16 beats" {
   beats = each(4, 6, 8, 16)
-  leads = List.filled_by(50, seed => duel(seed, :steady, :steady, beats))
+  leads = List.filled_by(50, seed => duel(seed, :steady, :steady, beats).game.lead(:red))
   expect leads.count(lead => lead < 0) > leads.count(lead => lead > 0)
 }

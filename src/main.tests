@@ -2,10 +2,8 @@
 import random
 import server/scenarios { becomes_true, run_command, start_command }
 import ./computer { Level }
-import ./game { Game }
 import ./referee { Referee }
-import ./ring
-import ./samples { Step }
+import ./samples { Step, duel }
 import ./tool { two_people, with_tool }
 
 test "two people play a game in which a loose crossing is lost and a pinned one is kept"
@@ -137,19 +135,6 @@ fn moves_after(output: Str, prefix: Str) -> List<Text> {
   output.split_text(prefix).list()[1..].map(rest => copy rest.first_bytes("R1 over B1".size))
 }
 
-// The moves of a game between two computers, played without the command line or the session.
-fn duel(seed: Int, beats: Beats, red: Level, blue: Level) -> List<Text> {
-  var rng = random.new(seed), moves = List<Text>()
-  var game = Game(ring.deal(edit rng), beats)
-  for beat in 0..beats {
-    move = computer.choose(game, if beat % 2 == 0 { red } else { blue }, edit rng)
-    moves.push("{move}")
-    game.dance(move)
-  }
-
-  moves
-}
-
 test "each team gets the computer that its option names" with scenarios {
   with_tool(() => {
     var games = Set<List<Text>>()
@@ -158,7 +143,7 @@ test "each team gets the computer that its option names" with scenarios {
         played = run_command("--red {red.name} --blue {blue.name} --beats 8 --seed 2").stdout
         expect played.lines()[1] == "Red ({red.name}) against Blue ({blue.name})"
         moves = moves_after(played, " calls: ")
-        expect moves == duel(2, 8, red, blue)
+        expect moves == duel(2, red, blue, beats: 8).moves.map(move => "{move}")
         games.add(moves)
       }
     }

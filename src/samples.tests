@@ -1,4 +1,6 @@
 // Rings and dances that several modules' tests share.
+import random
+import ./computer { Level }
 import ./game { Beats, Game }
 import ./ribbons { Ribbon }
 import ./ring { Place, Ring }
@@ -32,4 +34,19 @@ pub fn game_after(moves: [Crossing], beats: Beats = 16) -> Game {
   var played = Game(in_order, beats)
   for move in moves { played.dance(move) }
   played
+}
+
+pub data Duel { game: Game, moves: List<Crossing> }
+
+// A whole game between two computers, played without the command line or the session.
+pub fn duel(seed: Int, red: Level, blue: Level, beats: Beats = 16) -> Duel {
+  var rng = random.new(seed), moves = List<Crossing>()
+  var played = Game(ring.deal(edit rng), beats)
+  for beat in 0..beats {
+    move = computer.choose(played, if beat % 2 == 0 { red } else { blue }, edit rng)
+    moves.push(move)
+    played.dance(move)
+  }
+
+  Duel { game: played, moves }
 }
