@@ -18,7 +18,7 @@ test "crossings share a tier until they share a ribbon, and one at the slit show
   ]
 }
 
-test "a weave that has all slid apart is just the dancers" {
+test "a weave that has all slid apart is drawn as just the dancers" {
   expect picture(woven([over(:r1, :b1), over(:r1, :b1)]))
     == ["   R1  B1  R2  B2  R3  B3  R4  B4", "", "Red: 0", "Blue: 0"]
 }
@@ -129,7 +129,7 @@ fn expect_true_picture(weave: Weave) {
   }
 }
 
-test "the strokes are the surviving crossings, and the captions and sums agree" (
+test "a braid's strokes are the surviving crossings, and the captions and sums agree" (
   steps: List<Step>,
 ) {
   expect_true_picture(danced(steps))

@@ -8,7 +8,7 @@ test "a move can be typed just as it's printed" (move: Crossing) {
   expect parse("{move}") == :dance(move)
 }
 
-test "anything else isn't guessed at" {
+test "a line that's neither a move nor a command isn't guessed at" {
   expect parse(each("", "r1", "r1 r5", "r1 over", "r1 beside b2", "r1 b2 b3", "quit now")) is none
   expect parse([0xff, ' ', 'b', '2']) is none
 }

@@ -27,7 +27,7 @@ test "a move's points and pins are announced" {
     == "B2 over R1 scores 1 for Blue, and pins R1 over B1 and B2 over R2."
 }
 
-test "so are the points that unravel, and the crossings that come loose" {
+test "an unraveling's lost points and loosened crossings are announced" {
   expect effect(game_after([over(:r1, :b4), over(:b2, :r3)]), over(:r1, :b4))
     == "R1 over B4 again: the two crossings slide apart! Red loses 4."
   expect effect(game_after([over(:r1, :b4), over(:b4, :b1), over(:b2, :r3)]), over(:b4, :b1))

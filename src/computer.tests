@@ -49,14 +49,14 @@ test "the search doesn't look past the end of the tune" {
   for seed in 0..20 { expect_best_move(seed, :sharp, seed % 5 + 1) }
 }
 
-test "it unravels a crossing that's worth more than any that it could make" {
+test "the computer unravels a crossing that's worth more than any that it could make" {
   game = game_after([over(:r1, :b4), over(:b3, :r3), over(:r2, :b2)], beats: 4)
   var rng = random.new(each(0..10))
   expect choose(game, each(Level.all), edit rng) == over(:r1, :b4)
 }
 
 // Red could gain 3 at once, but takes 2 with a move that also pins its own loose R4 over B3.
-test "it gives up a point to pin a crossing" {
+test "a computer that looks ahead gives up a point to pin a crossing" {
   game = game_after([over(:r1, :b4), over(:b2, :r3), over(:r4, :b3), over(:r1, :b4)], beats: 6)
   var rng = random.new(each(0..10))
   expect choose(game, each(Level.steady, Level.sharp), edit rng) == over(:r4, :b2)
@@ -84,7 +84,7 @@ test "the sharp computer looks just 8 beats ahead" {
   expect choose(game, :sharp, edit rng) == over(:b3, :r2)
 }
 
-test "looking ahead wins, over both sides of the same rings" {
+test "the steady computer beats the easy one, over both sides of the same rings" {
   var total = 0
   for seed in 0..10 {
     total += duel(seed, :steady, :easy).game.lead(:red)

@@ -17,7 +17,7 @@ test "a pair rests for one beat, and then can be canceled" {
   expect game.weave.score(:red) == 0
 }
 
-test "a pair rests after canceling too" {
+test "a pair rests after a swap that cancels" {
   var game = game_after([over(:r1, :b4), over(:b2, :r3), over(:r1, :b4)])
   expect game.dance(over(:r1, :b4)) fails :resting
 }

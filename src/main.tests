@@ -56,7 +56,7 @@ test "every board, list of moves, call and verdict is what a referee expects" (s
 }
 
 // Moves all over the ring seldom cancel, so these keep to three places, around its back.
-test "so they are in long games that keep pinning and unraveling the same few ribbons"
+test "a long game that keeps pinning and unraveling the same few ribbons is what a referee expects"
     with scenarios {
   var rng = random.new(each(0..6))
   steps =

@@ -38,7 +38,8 @@ test "a match to some points ends when a total is just that many, and both may g
   })
 }
 
-test "one point short, a match goes on to the next ring, and the higher total wins" with scenarios {
+test "a match that's one point short goes on to the next ring, and the higher total wins"
+    with scenarios {
   next_ring = two_people(beats: 2, seed: 2)
   input = "r1 b4\nb3 r2\n\nr2 b3\nb1 r4\n\nb2 r2\nr2 r4\n\nr1 b4\nb2 r2\n"
   with_tool(() => {
@@ -133,7 +134,8 @@ test "reaching the points in a round's first dance still leaves its second to de
   })
 }
 
-test "so stopping before that second dance is finished names no winner" with scenarios {
+test "stopping before a round is finished names no winner, even with the points reached"
+    with scenarios {
   input = "r1 b4\nb3 r2\n" + each("", "\n", "\nr2 b3\n") + each("", "quit\n")
   with_tool(() => {
     played = run_command("{two_people(beats: 2)} --to 4", input: input)

@@ -114,7 +114,8 @@ test "stopping between dances prints the card and no braid, even after a whole r
   })
 }
 
-test "input that can't be read exits with 1, in a dance or between two" with scenarios {
+test "input that can't be read ends a match with exit code 1, in a dance or between two"
+    with scenarios {
   (typed, last_line) = each(("r1 b4\n", "Your move, Blue (Away)."), ("r1 b4\nb3 r2\n", pause))
   with_tool(() => {
     process = start_command("{two_people(beats: 2)} --match 1", has_terminal: true)
@@ -129,7 +130,7 @@ test "input that can't be read exits with 1, in a dance or between two" with sce
   })
 }
 
-test "so two computers of the same level draw any match" with scenarios {
+test "two computers of the same level draw any match" with scenarios {
   level = each("easy", "steady", "sharp")
   options = "--seed {each(0..4)} --beats 4 {each("--match 3", "--to 20")}"
   with_tool(() => {

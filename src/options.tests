@@ -27,7 +27,7 @@ test "the seed that's printed gives the same match again" with scenarios {
   })
 }
 
-test "without --seed, each game gets a fresh one" with scenarios {
+test "without --seed, each game gets a fresh seed" with scenarios {
   with_tool(() => {
     expect run_command("").stdout.lines()[0] != run_command("").stdout.lines()[0]
   })
@@ -51,7 +51,7 @@ test "a tune has to give both teams as many moves" with scenarios {
   })
 }
 
-test "anything but a whole number of rounds from 1 up is a wrong option" with scenarios {
+test "--match is a wrong option with anything but a whole number from 1 up" with scenarios {
   rounds = each("0", "-1", "1.5", "two", "", "9223372036854775808")
   with_tool(() => {
     refused = run_command("--match {rounds}")
@@ -59,7 +59,7 @@ test "anything but a whole number of rounds from 1 up is a wrong option" with sc
   })
 }
 
-test "anything but a whole number of points from 1 up is a wrong option, and so is --match with it"
+test "--to is a wrong option with --match, or with anything but a whole number from 1 up"
     with scenarios {
   points = each("0", "-1", "1.5", "fifty", "", "9223372036854775808")
   arguments = each("--to {points}", "--to 50 --match 3", "--match 3 --to 50")

@@ -39,7 +39,7 @@ test "an outlook has the moves and gains of the real game" (before: List<Step>, 
 }
 
 // Moves all over the ring seldom cancel, so these keep to three places.
-test "so it does where the same few ribbons keep pinning and unraveling" {
+test "an outlook follows the real game where the same few ribbons keep pinning and unraveling" {
   var rng = random.new(each(0..100)), game = game_after([], beats: 40)
   steps = List.filled_by(40, _ => Step { place: rng.below(3), is_left_over: rng.below(2) == 0 })
   _ = take_steps(edit game, steps[..33])
@@ -47,7 +47,7 @@ test "so it does where the same few ribbons keep pinning and unraveling" {
   expect_same_as_game(game, take_steps(edit ahead, steps[33..]))
 }
 
-test "it sees one ribbon unravel on every beat, however far back its crossings lie" {
+test "an outlook sees one ribbon unravel on every beat, however far back its crossings lie" {
   around = [Ribbon.b1, :r2, :b2, :r3, :b3, :r4, :b4, :b1, :r2].map(other => over(:r1, other))
   var game = game_after(around, beats: 1000)
   for _ in 0..200 {

@@ -26,7 +26,7 @@ test "each team is dealt in every order, whatever the other's is" {
   expect dealt.size == 24 * 24
 }
 
-test "the picture goes clockwise from the top left" {
+test "the ring's picture goes clockwise from the top left" {
   expect in_order.picture() == [
     `      R1 --- B1`,
     `    /           \`,

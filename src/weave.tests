@@ -102,7 +102,7 @@ test "canceling at once leaves the same braid as canceling at the count" (
   expect_same_as_model(steps, choice)
 }
 
-test "so it does for every dance of five steps on the places around the back of the ring" {
+test "canceling at once or at the count leaves the same braid, for any five steps behind the pole" {
   var steps = List<Step>()
   for place in [6, 7, 0] {
     for is_left_over in [true, false] { steps.push(Step { place, is_left_over }) }
