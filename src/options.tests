@@ -41,6 +41,13 @@ test "a wrong option exits with 2, before any dancing" with scenarios {
   })
 }
 
+test "an unknown player is reported with the option that gave it" with scenarios {
+  with_tool(() => {
+    refused = run_command("--red clever")
+    expect refused.exit_code == 2 and refused.stderr.contains("--red")
+  })
+}
+
 test "a tune has to give both teams as many moves" with scenarios {
   beats = each(0, 3, -2)
   with_tool(() => {
