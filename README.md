@@ -131,7 +131,7 @@ Only tested:
   what the help says.
 - That tunes of 16,000 beats don't stall, between two people or any pairing of easy and steady
   computers, and that hints don't either, whichever part of the ring stands still.
-  slow/longest_tunes.sh tries those computers for 64,000 beats, and NOTES.md has their times.
+  slow/64000_beats_by_computers.sh tries those computers for longer, and NOTES.md has their times.
 - Which team wins more often, between steady computers.
 - Which of several equally good moves the computer makes.
 - That a seed repeats its game, whatever hints are asked for, and that every order can be dealt.
