@@ -2,24 +2,25 @@
 // points that the other team could unravel.
 import random
 import ./game { Game }
-import ./outlook { Outlook }
+import ./outlook { Depth, Outlook, deepest }
 import ./position { Position }
 import ./weave { Crossing }
 
 // How many beats the computer looks ahead, including its own.
-pub table Level | lookahead: Int {
+pub table Level | lookahead: Depth {
   easy          | 1
   steady        | 4
-  sharp         | 8
+  sharp         | deepest
 }
 
 // This is beyond what any search can gain or lose, and is safe to negate and add to.
 const unbounded = 1 << 32
 
-// The bounds drift by at most one crossing's worth on each beat, so they can't overflow.
-spec fn is_window(low: Int, high: Int, depth: Int) -> Bool {
-  limit = 2 * unbounded - 4 * depth
-  1 <= depth <= unbounded / 4 and -limit <= low < high <= limit
+// The bounds start at `unbounded`, and drift by at most one crossing's 4 points on each beat that
+// the search goes down, so they can't overflow.
+spec fn is_window(low: Int, high: Int, depth: Depth) -> Bool {
+  limit = unbounded + 4 * (deepest - depth)
+  -limit <= low < high <= limit
 }
 
 data Choice { move: Crossing, gain: Int }

@@ -6,11 +6,11 @@ import ./ribbons { Ribbon, Team, rival }
 import ./ring { Ring, places }
 import ./weave { Crossing, is_unpinned }
 
-// This is the sharp computer's lookahead.
-const deepest = 8
+// The most beats that any search looks ahead. It sets both an outlook's size and the sharp level.
+pub const deepest = 8
 
 // How many beats ahead an outlook can see.
-type Depth = Int where 1 <= it <= deepest
+pub type Depth = Int where 1 <= it <= deepest
 
 // One ribbon's last few crossings, newest first.
 type Recent = [Crossing?; deepest]
@@ -78,9 +78,17 @@ fn find_recent(crossings: [Crossing], ribbon: Ribbon, depth: Depth) -> Recent {
   recent
 }
 
+// A move adds a crossing at the front of its ribbons' lists, or else unravels the one that's there.
 fn recent_after(recent: Recent, move: Crossing, unravels: Bool) -> Recent {
-  [a, b, c, d, e, f, g, h] = recent
-  if unravels { [b, c, d, e, f, g, h, none] } else { [move, a, b, c, d, e, f, g] }
+  var next: Recent = [none; deepest]
+  if unravels {
+    for back in 1..deepest { next[back - 1] = recent[back] }
+  } else {
+    next[0] = move
+    for back in 1..deepest { next[back] = recent[back - 1] }
+  }
+
+  next
 }
 
 // A move unravels at most one of a ribbon's crossings, so `depth` beats can't get below the last
