@@ -15,82 +15,6 @@ pub type Depth = Int where 1 <= it <= deepest
 // One ribbon's last few crossings, newest first.
 type Recent = [Crossing?; deepest]
 
-// The crossing that this ribbon made `back` crossings before its last one.
-spec fn latest(crossings: [Crossing], ribbon: Ribbon, back: Int) -> Crossing? {
-  last = crossings.last() else return none
-  earlier = crossings[..crossings.size - 1]
-  if not last.involves(ribbon) { return latest(earlier, ribbon, back) }
-  if back == 0 { last } else { latest(earlier, ribbon, back - 1) }
-}
-
-// A ribbon's last crossing is the last one that involves it, and its others come before that.
-proof fn latest_is_last(crossings: [Crossing], ribbon: Ribbon, back: Int) {
-  require back >= 0
-
-  claim latest(crossings, ribbon, back)
-    == match crossings.find_last_where(crossing => crossing.involves(ribbon)) {
-      some(at) => if back == 0 { crossings[at] } else { latest(crossings[..at], ribbon, back - 1) }
-      none => none
-    }
-
-  if not crossings.is_empty() {
-    latest_is_last(crossings[..crossings.size - 1], ribbon, back)
-  }
-}
-
-// Taking out an unpinned crossing takes the last one from each of its ribbons, and no other's.
-proof fn latest_after_unraveling(crossings: [Crossing], at: Int, ribbon: Ribbon, back: Int) {
-  require is_unpinned(crossings, at, crossings.size), back >= 0
-
-  claim latest(crossings.without(at), ribbon, back)
-    == latest(crossings, ribbon, if crossings[at].involves(ribbon) { back + 1 } else { back })
-
-  if at < crossings.size - 1 {
-    earlier = crossings[..crossings.size - 1]
-    latest_after_unraveling(earlier, at, ribbon, back)
-    if back > 0 { latest_after_unraveling(earlier, at, ribbon, back - 1) }
-  }
-}
-
-fn find_recent(crossings: [Crossing], ribbon: Ribbon, depth: Depth) -> Recent {
-  claim every back in 0..depth { result[back] == latest(crossings, ribbon, back) }
-
-  var recent: Recent = [none; deepest], end = crossings.size
-  for back in 0..depth {
-    prove every left in back..depth {
-      latest(crossings, ribbon, left)
-        == match crossings[..end].find_last_where(crossing => crossing.involves(ribbon)) {
-          some(at) => if left == back {
-            crossings[at]
-          } else {
-            latest(crossings[..at], ribbon, left - back - 1)
-          }
-          none => none
-        }
-    } by {
-      latest_is_last(crossings[..end], ribbon, left - back)
-    }
-
-    end = crossings[..end].find_last_where(crossing => crossing.involves(ribbon)) else break
-    recent[back] = crossings[end]
-  }
-
-  recent
-}
-
-// A move adds a crossing at the front of its ribbons' lists, or else unravels the one that's there.
-fn recent_after(recent: Recent, move: Crossing, unravels: Bool) -> Recent {
-  var next: Recent = [none; deepest]
-  if unravels {
-    for back in 1..deepest { next[back - 1] = recent[back] }
-  } else {
-    next[0] = move
-    for back in 1..deepest { next[back] = recent[back - 1] }
-  }
-
-  next
-}
-
 // A move unravels at most one of a ribbon's crossings, so `depth` beats can't get below the last
 // `depth` of them.
 pub type Outlook {
@@ -102,6 +26,7 @@ pub type Outlook {
   recent: [Recent; places],
   crossings: ProofOnly<List<Crossing>>,
 }
+  // Each ribbon's first `depth` entries are its last crossings in the whole braid.
   claim every ribbon: Ribbon {
     every back in 0..@depth {
       @recent[Int(ribbon)][back] == latest(@crossings, ribbon, back)
@@ -143,11 +68,14 @@ pub fn Outlook.moves(self) -> List<Crossing> {
   if @beats_left > 0 { open_moves(@ring, @last_move) } else { [] }
 }
 
+// A move cancels an equal crossing unless a later crossing of either ribbon pins it. So it cancels
+// just when it equals the last crossing of both ribbons. Those two are then one and the same, since
+// each involves both ribbons, and so neither can come after the other.
 fn Outlook.unravels(self, move: Crossing) -> Bool {
   claim result == (@position().opposite(move) is not none)
 
-  proof latest_is_last(@crossings, move.over, 0)
-  proof latest_is_last(@crossings, move.under, 0)
+  proof latest_is_last(@crossings, move.over)
+  proof latest_is_last(@crossings, move.under)
   @recent[Int(move.over)][0] == move and @recent[Int(move.under)][0] == move
 }
 
@@ -198,5 +126,73 @@ pub fn Outlook.after(self, move: Crossing) -> Outlook {
     depth: @depth - 1,
     recent,
     crossings: proof_only(next),
+  }
+}
+
+// The crossing that this ribbon made `back` crossings before its last one.
+spec fn latest(crossings: [Crossing], ribbon: Ribbon, back: Int) -> Crossing? {
+  last = crossings.last() else return none
+  earlier = crossings[..crossings.size - 1]
+  if not last.involves(ribbon) { return latest(earlier, ribbon, back) }
+  if back == 0 { last } else { latest(earlier, ribbon, back - 1) }
+}
+
+fn find_recent(crossings: [Crossing], ribbon: Ribbon, depth: Depth) -> Recent {
+  claim every back in 0..depth { result[back] == latest(crossings, ribbon, back) }
+
+  var recent: Recent = [none; deepest], found = 0
+  for at, crossing in reverse crossings {
+    // The entries that have been found are right, and the rest are still to come.
+    invariant 0 <= found < depth
+    invariant every back in 0..found { recent[back] == latest(crossings, ribbon, back) }
+    invariant every back in found..depth {
+      recent[back] is none
+        and latest(crossings, ribbon, back) == latest(crossings[..at], ribbon, back - found)
+    }
+
+    if not crossing.involves(ribbon) { continue }
+    recent[found] = crossing
+    found += 1
+    if found == depth { break }
+  }
+
+  recent
+}
+
+// A move adds a crossing at the front of its ribbons' lists, or else unravels the one that's there.
+fn recent_after(recent: Recent, move: Crossing, unravels: Bool) -> Recent {
+  var next: Recent = [none; deepest]
+  if unravels {
+    for back in 1..deepest { next[back - 1] = recent[back] }
+  } else {
+    next[0] = move
+    for back in 1..deepest { next[back] = recent[back - 1] }
+  }
+
+  next
+}
+
+// A ribbon's last crossing is the last one that involves it.
+proof fn latest_is_last(crossings: [Crossing], ribbon: Ribbon) {
+  claim latest(crossings, ribbon, 0)
+    == match crossings.find_last_where(crossing => crossing.involves(ribbon)) {
+      some(at) => crossings[at]
+      none => none
+    }
+
+  if not crossings.is_empty() { latest_is_last(crossings[..crossings.size - 1], ribbon) }
+}
+
+// Taking out an unpinned crossing takes the last one from each of its ribbons, and no other's.
+proof fn latest_after_unraveling(crossings: [Crossing], at: Int, ribbon: Ribbon, back: Int) {
+  require is_unpinned(crossings, at, crossings.size), back >= 0
+
+  claim latest(crossings.without(at), ribbon, back)
+    == latest(crossings, ribbon, if crossings[at].involves(ribbon) { back + 1 } else { back })
+
+  if at < crossings.size - 1 {
+    earlier = crossings[..crossings.size - 1]
+    latest_after_unraveling(earlier, at, ribbon, back)
+    if back > 0 { latest_after_unraveling(earlier, at, ribbon, back - 1) }
   }
 }
