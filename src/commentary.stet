@@ -106,6 +106,16 @@ pub fn card_line(entry: Entry) -> Text {
 
 pub fn totals(card: Scorecard) -> Text { "Total: Home {card.home_total}, Away {card.away_total}" }
 
+// A line for each finished dance, and then the totals.
+pub fn whole_card(card: Scorecard) -> List<Text> {
+  claim before totals(shown) { identical(shown, card) }
+  claim last totals(shown) returned _ and identical(shown, card)
+
+  var lines = card.entries.map(entry => card_line(entry))
+  lines.push(totals(card))
+  lines
+}
+
 pub fn match_verdict(outcome: Outcome) -> Text {
   match outcome {
     :unfinished => "The match stops unfinished, with no winner."

@@ -34,7 +34,7 @@ fn ask_to_go_on(ended: Game, card: Scorecard, edit input: io.Reader) -> Bool {
     command = commands.parse(line) else continue
     match command {
       :braid => session.print_lines(commentary.braid_with_key(ended))
-      :score => session.print_card(card)
+      :score => session.print_lines(commentary.whole_card(card))
       :help => Console.print(commands.help(is_match: true))
       :quit => return false
       :dance(_) | :moves | :hint => {}
@@ -165,6 +165,6 @@ pub fn play(
   }
 
   Console.print("")
-  session.print_card(card)
+  session.print_lines(commentary.whole_card(card))
   Console.print(commentary.match_verdict(card.outcome()))
 }

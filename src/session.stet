@@ -33,14 +33,6 @@ pub fn print_lines(lines: [Text]) {
   for line in lines { Console.print(line) }
 }
 
-pub fn print_card(card: Scorecard) {
-  claim before commentary.totals(shown) { identical(shown, card) }
-  claim last commentary.totals(shown) returned _ and identical(shown, card)
-
-  for entry in card.entries { Console.print(commentary.card_line(entry)) }
-  Console.print(commentary.totals(card))
-}
-
 // A hint has its own random numbers, so that asking for one doesn't change the computer's replies.
 fn hint(game: Game) -> Crossing {
   require not game.is_over()
@@ -97,7 +89,7 @@ fn ask_for_move(game: Game, card: read Scorecard?, edit input: io.Reader) -> Cro
       :hint => Console.print("Hint: {commentary.effect(game, hint(game))}")
       :braid => print_lines(commentary.braid_with_key(game))
       :score => match card {
-        some(so_far) => print_card(so_far)
+        some(so_far) => print_lines(commentary.whole_card(so_far))
         none => Console.print(commands.reminder(is_match))
       }
       :help => Console.print(commands.help(is_match))
