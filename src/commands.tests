@@ -1,16 +1,29 @@
 import ./samples { over }
 
+const card = Scorecard(:over(1), 1)
+
+fn expect_in_both_modes(line: [u8], command: Command?) {
+  expect parse(line, :single_game) == command and parse(line, :in_match(card)) == command
+}
+
 test "a move can be said three ways, in either case" {
-  expect parse(each("R1 over B2", "r1 b2", "B2 UNDER r1", " r1 \t b2 ")) == :dance(over(:r1, :b2))
+  line = each("R1 over B2", "r1 b2", "B2 UNDER r1", " r1 \t b2 ")
+  expect_in_both_modes(line, :dance(over(:r1, :b2)))
 }
 
 test "a move can be typed just as it's printed" (move: Crossing) {
-  expect parse("{move}") == :dance(move)
+  expect_in_both_modes("{move}", :dance(move))
 }
 
 test "a line that's neither a move nor a command isn't guessed at" {
-  expect parse(each("", "r1", "r1 r5", "r1 over", "r1 beside b2", "r1 b2 b3", "quit now")) is none
-  expect parse([0xff, ' ', 'b', '2']) is none
+  line = each("", "r1", "r1 r5", "r1 over", "r1 beside b2", "r1 b2 b3", "quit now")
+  expect_in_both_modes(line, none)
+  expect_in_both_modes([0xff, ' ', 'b', '2'], none)
+}
+
+test "score is a command only in a match" {
+  expect parse("score", :in_match(card)) == :score(card)
+  expect parse("score", :single_game) is none
 }
 
 test "a blank line may have any white space, and nothing else" {

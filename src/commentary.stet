@@ -2,6 +2,7 @@
 import ./braid
 import ./forecast
 import ./game { Game, Refusal }
+import ./mode { Mode }
 import ./scorecard { Entry, Outcome, Scorecard }
 import ./weave { Crossing }
 
@@ -28,10 +29,13 @@ pub fn board(game: Game) -> List<Text> {
   lines
 }
 
-// In a match, which has a card, this names the player as well as the team.
-pub fn prompt(game: Game, card: read Scorecard?) -> Text {
-  player = if card is some(so_far) { " ({so_far.leg().side_of(game.turn()).title})" } else { "" }
-  "Your move, {game.turn().title}{player}."
+// In a match, this names the player as well as the team.
+pub fn prompt(game: Game, mode: Mode) -> Text {
+  team = game.turn()
+  match mode {
+    :single_game => "Your move, {team.title}."
+    :in_match(card) => "Your move, {team.title} ({card.leg().side_of(team).title})."
+  }
 }
 
 // Says what a move would do: what it scores or cancels, and what it pins or frees.

@@ -4,7 +4,8 @@ import io
 import ./commands
 import ./game { Beats }
 import ./match_session
-import ./scorecard { Length, Points, Rounds }
+import ./mode { Mode }
+import ./scorecard { Length, Points, Rounds, Scorecard }
 import ./session { Player }
 
 // Over and Under the Maypole, a weaving duel.
@@ -40,24 +41,24 @@ fn Options.match_length(self) -> Length? {
 // A fresh seed is short, so that it's easy to type again.
 const fresh_seeds = 1_000_000
 
-fn print_opening(options: Options, seed: Int) {
+fn describe(length: Length) -> Text {
+  match length {
+    :over(1) => "over 1 round"
+    :over(rounds) => "over {rounds} rounds"
+    :to(1) => "to 1 point"
+    :to(points) => "to {points} points"
+  }
+}
+
+fn print_opening(options: Options, seed: Int, mode: Mode) {
+  Options { red, blue, .. } = options
   Console.print("Over and Under the Maypole (seed {seed})")
-  if options.match_length() is some(length) {
-    how_long = match length {
-      :over(1) => "over 1 round"
-      :over(rounds) => "over {rounds} rounds"
-      :to(1) => "to 1 point"
-      :to(points) => "to {points} points"
-    }
+  Console.print(match mode {
+    :single_game => "Red ({red.name}) against Blue ({blue.name})"
+    :in_match(card) => "Home ({red.name}) against Away ({blue.name}), {describe(card.length)}"
+  })
 
-    Console.print("Home ({options.red.name}) against Away ({options.blue.name}), {how_long}")
-  } else {
-    Console.print("Red ({options.red.name}) against Blue ({options.blue.name})")
-  }
-
-  if options.red == :human or options.blue == :human {
-    Console.print("\n{commands.help(is_match: options.match_length() is not none)}")
-  }
+  if red == :human or blue == :human { Console.print("\n{commands.help(mode)}") }
 }
 
 fn play(options: Options, seed: Int) {
@@ -66,9 +67,13 @@ fn play(options: Options, seed: Int) {
 
   Options { red, blue, beats, .. } = options
   var input = io.stdin()
-  match options.match_length() {
-    some(length) => match_session.play(length, seed, beats, red, blue, edit input)
-    none => _ = session.play(seed, beats, red, blue, none, edit input)
+  if options.match_length() is some(length) {
+    card = Scorecard(length, seed)
+    print_opening(options, seed, :in_match(card))
+    match_session.play(card, beats, red, blue, edit input)
+  } else {
+    print_opening(options, seed, :single_game)
+    _ = session.play(seed, beats, red, blue, :single_game, edit input)
   }
 }
 
@@ -82,9 +87,9 @@ fn main() -> u8 {
     }
   }
 
-  claim before match_session.play(length, _, _, home, away, _) {
+  claim before match_session.play(card, _, home, away, _) {
     any cli.read<Options>(_, _, _, _, _) returned asked {
-      home == asked.red and away == asked.blue and match length {
+      home == asked.red and away == asked.blue and match card.length {
         :over(rounds) => asked.rounds == rounds and asked.points is none
         :to(points) => asked.points == points and asked.rounds is none
       }
@@ -97,7 +102,6 @@ fn main() -> u8 {
 
   options = cli.read<Options>("maypole") catch e { return cli.report(e) }
   seed = options.seed else Random.below(fresh_seeds)
-  print_opening(options, seed)
   play(options, seed) catch e { return io.report(1, "maypole: {e}") }
 
   0

@@ -4,7 +4,8 @@ import ./braid
 import ./commands
 import ./commentary
 import ./game { Beats, Game }
-import ./scorecard { Length, Scorecard }
+import ./mode { Mode }
+import ./scorecard { Scorecard }
 import ./session { Player }
 
 // Asks until a blank line is typed. Returns false if the players quit or the input ends.
@@ -18,7 +19,7 @@ fn ask_to_go_on(ended: Game, card: Scorecard, edit input: io.Reader) -> Bool {
     }
   }
 
-  claim before commands.parse(line) { last io.Reader.read_line returned typed and typed == line }
+  claim before commands.parse(line, _) { last io.Reader.read_line returned typed and typed == line }
   claim before io.Reader.read_line(_, _) {
     commands.is_blank never returned true and commands.parse never returned some(:quit)
   }
@@ -27,15 +28,16 @@ fn ask_to_go_on(ended: Game, card: Scorecard, edit input: io.Reader) -> Bool {
   claim before commentary.totals(shown) { identical(shown, card) }
   claim fails == io.Reader.read_line failed _
 
+  mode = Mode.in_match(card)
   loop {
     Console.print("Press Enter for the next dance.")
     line = input.read_line() else return false
     if commands.is_blank(line) { return true }
-    command = commands.parse(line) else continue
+    command = commands.parse(line, mode) else continue
     match command {
       :braid => session.print_lines(commentary.braid_with_key(ended))
-      :score => session.print_lines(commentary.whole_card(card))
-      :help => Console.print(commands.help(is_match: true))
+      :score(_) => session.print_lines(commentary.whole_card(card))
+      :help => Console.print(commands.help(mode))
       :quit => return false
       :dance(_) | :moves | :hint => {}
     }
@@ -67,14 +69,13 @@ spec fn has_reached(card: Scorecard, points: Int) -> Bool {
   card.home_total >= points or card.away_total >= points
 }
 
-pub fn play(
-  length: Length,
-  first_seed: Int,
-  beats: Beats,
-  home: Player,
-  away: Player,
-  edit input: io.Reader,
-) {
+// Plays the match that a blank card gives the length and the first seed of.
+pub fn play(blank: Scorecard, beats: Beats, home: Player, away: Player, edit input: io.Reader) {
+  proved require blank.entries.is_empty()
+
+  spec length = blank.length
+  spec first_seed = blank.first_seed
+
   // A dance's seed, tune and teams depend only on how many dances came before it.
   claim before session.play(seed, tune, red, blue, _, _) {
     danced = session.play.calls.size
@@ -105,9 +106,9 @@ pub fn play(
   }
 
   // No round begins once the points have been reached.
-  claim before session.play(_, _, _, _, card, _) {
+  claim before session.play(_, _, _, _, mode, _) {
     if length is :to(points) and session.play.calls.size % 2 == 0 {
-      card is some(so_far) and is_true_record(so_far) and not has_reached(so_far, points)
+      mode is :in_match(so_far) and is_true_record(so_far) and not has_reached(so_far, points)
     }
   }
 
@@ -145,7 +146,7 @@ pub fn play(
     Scorecard.record,
   ]
 
-  var card = Scorecard(length, first_seed)
+  var card = copy blank
   loop {
     invariant card.length == length and card.first_seed == first_seed and not card.is_finished()
     invariant card.entries.size == session.play.calls.size and is_true_record(card)
@@ -154,7 +155,7 @@ pub fn play(
 
     Console.print("\n{commentary.heading(card)}")
     (red, blue) = if card.leg().home == :red { (home, away) } else { (away, home) }
-    dance = session.play(card.seed(), beats, red, blue, card, edit input)
+    dance = session.play(card.seed(), beats, red, blue, :in_match(card), edit input)
     if not dance.is_over() { break }
     card.record(dance)
     if card.is_finished() { break }

@@ -6,8 +6,8 @@ import ./commands { Command }
 import ./commentary
 import ./computer { Level }
 import ./game { Beats, Game }
+import ./mode { Mode }
 import ./ring
-import ./scorecard { Scorecard }
 import ./weave { Crossing }
 
 // Who calls a team's moves: a person, or the computer at some level.
@@ -44,12 +44,12 @@ fn hint(game: Game) -> Crossing {
 }
 
 // Asks until the player gives a move that's allowed. Returns none if they quit or the input ends.
-fn ask_for_move(game: Game, card: read Scorecard?, edit input: io.Reader) -> Crossing? {
-  claim before commands.parse(line) { last io.Reader.read_line returned typed and typed == line }
+fn ask_for_move(game: Game, mode: Mode, edit input: io.Reader) -> Crossing? {
+  claim before commands.parse(line, _) { last io.Reader.read_line returned typed and typed == line }
 
   // Nobody is asked again once they've typed an allowed move, or quit.
   claim before io.Reader.read_line(_, _) {
-    every commands.parse(_) returned typed {
+    every commands.parse returned typed {
       typed != :quit and not (typed is some(:dance(move)) and game.position().allows(move))
     }
   }
@@ -63,7 +63,7 @@ fn ask_for_move(game: Game, card: read Scorecard?, edit input: io.Reader) -> Cro
     game.refusal(move) == reason and last commands.parse returned typed and typed == :dance(move)
   }
 
-  claim before commentary.totals(shown) { card is some(so_far) and identical(shown, so_far) }
+  claim before commentary.totals(shown) { mode is :in_match(card) and identical(shown, card) }
 
   // What's described is the game as it stands, and a hint is the sharp computer's move in it.
   claim before commentary.braid_with_key(shown) { identical(shown, game) }
@@ -72,11 +72,10 @@ fn ask_for_move(game: Game, card: read Scorecard?, edit input: io.Reader) -> Cro
       and if last commands.parse returned some(:hint) { Player.sharp.may_call(game, move) }
   }
 
-  is_match = card is not none
   loop {
-    Console.print(commentary.prompt(game, card))
-    command = commands.parse(try input.read_line()) else {
-      Console.print(commands.reminder(is_match))
+    Console.print(commentary.prompt(game, mode))
+    command = commands.parse(try input.read_line(), mode) else {
+      Console.print(commands.reminder(mode))
       continue
     }
 
@@ -88,11 +87,8 @@ fn ask_for_move(game: Game, card: read Scorecard?, edit input: io.Reader) -> Cro
       :moves => for move in game.moves() { Console.print("  {commentary.effect(game, move)}") }
       :hint => Console.print("Hint: {commentary.effect(game, hint(game))}")
       :braid => print_lines(commentary.braid_with_key(game))
-      :score => match card {
-        some(so_far) => print_lines(commentary.whole_card(so_far))
-        none => Console.print(commands.reminder(is_match))
-      }
-      :help => Console.print(commands.help(is_match))
+      :score(card) => print_lines(commentary.whole_card(card))
+      :help => Console.print(commands.help(mode))
       :quit => return none
     }
   }
@@ -117,7 +113,7 @@ fn play_from(
   take start: Game,
   red: Player,
   blue: Player,
-  card: read Scorecard?,
+  mode: Mode,
   edit rng: random.Rng,
   edit input: io.Reader,
 ) -> Game {
@@ -166,7 +162,7 @@ fn play_from(
 
     move = match player.level {
       some(level) => computer.choose(game, level, edit rng)
-      none => ask_for_move(game, card, edit input) else break
+      none => ask_for_move(game, mode, edit input) else break
     }
 
     call_move(edit game, move)
@@ -178,13 +174,12 @@ fn play_from(
 }
 
 // Plays the game that a seed gives. The seed deals the ring, and then picks the computer's replies.
-// In a match, `card` has the dances before this one.
 pub fn play(
   seed: Int,
   beats: Beats,
   red: Player,
   blue: Player,
-  card: read Scorecard?,
+  mode: Mode,
   edit input: io.Reader,
 ) -> Game {
   claim before play_from(start, first, second, _, _, _) {
@@ -201,7 +196,7 @@ pub fn play(
     any ring.deal(used) returned _ { identical(used, replies) }
   }
 
-  claim before commentary.totals(shown) { card is some(so_far) and identical(shown, so_far) }
+  claim before commentary.totals(shown) { mode is :in_match(card) and identical(shown, card) }
   claim if succeeds { result.is_over() or last ask_for_move returned none }
   claim fails == io.Reader.read_line failed _
   claim play_from.calls.size == 1
@@ -210,5 +205,5 @@ pub fn play(
 
   var rng = random.new(seed)
   game = Game(ring.deal(edit rng), beats)
-  play_from(game, red, blue, card, edit rng, edit input)
+  play_from(game, red, blue, mode, edit rng, edit input)
 }
