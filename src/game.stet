@@ -1,8 +1,11 @@
 // The duel: whose turn it is, which moves are allowed, and who wins.
-import ./position { Position }
+//
+// The claims here name each rule, and don't spell it out again. `Position.allows` and `must_rest`
+// say which moves are allowed, and `follows_canceling_rule` says what a move does to the braid.
+import ./position { Position, must_rest }
 import ./ribbons { Team, rival }
 import ./ring { Ring, places }
-import ./weave { Crossing, Weave, is_unpinned, replayed }
+import ./weave { Crossing, Weave, follows_canceling_rule, replayed }
 
 // The length of the tune. Each beat is one move.
 pub type Beats = Int
@@ -64,9 +67,7 @@ pub fn Game.refusal(self, move: Crossing) -> Refusal? {
   // The reason that's given is true.
   claim (result == :tune_ended) == (@beats_danced == @beats)
   claim if result == :not_neighbors { not @weave.ring.are_neighbors(move.over, move.under) }
-  claim if result == :resting {
-    @last_move == move or @last_move == Crossing { over: move.under, under: move.over }
-  }
+  claim if result == :resting { must_rest(move, @last_move) }
 
   if @is_over() { return :tune_ended }
   if not @weave.ring.are_neighbors(move.over, move.under) { return :not_neighbors }
@@ -78,9 +79,7 @@ pub fn Game.refusal(self, move: Crossing) -> Refusal? {
 pub fn open_moves(standing: Ring, last_move: Crossing?) -> List<Crossing> {
   claim every move: Crossing {
     result.has(move)
-      == (standing.are_neighbors(move.over, move.under)
-        and last_move != move
-        and last_move != Crossing { over: move.under, under: move.over })
+      == (standing.are_neighbors(move.over, move.under) and not must_rest(move, last_move))
   }
 
   claim not result.is_empty()
@@ -116,15 +115,11 @@ pub fn Game.moves(self) -> List<Crossing> {
 }
 
 pub fn Game.dance(edit self, move: Crossing) {
-  // Any two neighbors may swap while the tune lasts, unless they've only just swapped.
-  spec is_repeat = (old @last_move) is some(last)
-    and (move == last or (move.over == last.under and move.under == last.over))
-  claim succeeds
-    == (old @beats_danced < @beats
-      and (old @weave).ring.are_neighbors(move.over, move.under)
-      and not is_repeat)
-
+  // A move is made exactly when it's allowed, and one that's refused changes nothing.
+  claim succeeds == (old self).position().allows(move)
   claim if fails { identical(self, old self) }
+
+  // The pair swaps, the beat is spent, and the turn passes.
   claim if succeeds {
     @weave.ring == (old @weave).ring.swapped(move.over, move.under)
       and @weave.start == (old @weave).start
@@ -135,22 +130,11 @@ pub fn Game.dance(edit self, move: Crossing) {
       and @turn() != (old self).turn()
   }
 
-  // An unpinned opposite cancels, and takes no other crossing with it. Without one, none is lost.
-  spec before = (old @weave).crossings
   claim if succeeds {
-    every at in 0..before.size {
-      if before[at] == move and is_unpinned(before, at, before.size) {
-        @weave.crossings == before[..at] + before[at + 1..]
-      }
-    }
+    follows_canceling_rule((old @weave).crossings, move, @weave.crossings)
   }
 
-  claim if succeeds {
-    @weave.crossings == before + [move]
-      or any at in 0..before.size { before[at] == move and is_unpinned(before, at, before.size) }
-  }
-
-  // The computer plans with `gain`, so that has to agree with the real score.
+  // The search adds up `Position.gain`, so that has to be what the move really adds to the lead.
   spec mover = (old self).turn()
   claim if succeeds {
     @lead(mover) == (old self).lead(mover) + (old self).position().gain(move)
@@ -165,6 +149,8 @@ pub fn Game.dance(edit self, move: Crossing) {
 
 // The game as it would be after this move.
 pub fn Game.after(self, move: Crossing) -> Game {
+  // This ties the search to real play. The positions that it explores come from `Position.after`,
+  // and so each is the one that the same moves would really lead to.
   claim result.position() == @position().after(move)
 
   var next = self

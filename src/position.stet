@@ -1,5 +1,5 @@
-// What best play means. This is for proofs alone, so it tries every move and recounts every score.
-// The methods of Game and Outlook are proved to agree with it.
+// Which moves are allowed, and what best play means. This is for proofs alone, so it tries every
+// move and recounts every score. The methods of Game and Outlook are proved to agree with it.
 import ./ribbons { Ribbon, Team, rival }
 import ./ring { Ring }
 import ./weave { Crossing, is_unpinned }
@@ -15,11 +15,14 @@ pub spec data Position {
   turn: Team,
 }
 
+// The resting rule: a pair that has just swapped can't swap again, with either ribbon on top.
+pub spec fn must_rest(move: Crossing, last_move: Crossing?) -> Bool {
+  last_move == move or last_move == Crossing { over: move.under, under: move.over }
+}
+
+// Any two neighbors may swap while the tune lasts, unless they're resting.
 pub spec fn Position.allows(self, move: Crossing) -> Bool {
-  @beats_left > 0
-    and @ring.are_neighbors(move.over, move.under)
-    and @last_move != move
-    and @last_move != Crossing { over: move.under, under: move.over }
+  @beats_left > 0 and @ring.are_neighbors(move.over, move.under) and not must_rest(move, @last_move)
 }
 
 // Finds the crossing that this move would cancel.

@@ -40,6 +40,26 @@ pub spec fn is_unpinned(crossings: [Crossing], at: Int, end: Int) -> Bool {
     and every between in at + 1..end { not crossings[between].touches(crossings[at]) }
 }
 
+// The canceling rule: an unpinned opposite cancels, and takes no other crossing with it. Without
+// one, the new crossing is added and none is lost.
+pub spec fn follows_canceling_rule(
+  before: [Crossing],
+  crossing: Crossing,
+  after: [Crossing],
+) -> Bool {
+  cancels_opposite = every at in 0..before.size {
+    if before[at] == crossing and is_unpinned(before, at, before.size) {
+      after == before[..at] + before[at + 1..]
+    }
+  }
+
+  has_opposite = any at in 0..before.size {
+    before[at] == crossing and is_unpinned(before, at, before.size)
+  }
+
+  cancels_opposite and (has_opposite or after == before + [crossing])
+}
+
 // Where the dancers would stand after these crossings alone.
 pub spec fn replayed(start: Ring, crossings: [Crossing]) -> Ring {
   last = crossings.last() else return start
@@ -118,18 +138,7 @@ pub fn Weave.cross(edit self, crossing: Crossing) {
 
   // The pair swaps, whether or not anything cancels.
   claim @ring == (old @ring).swapped(crossing.over, crossing.under) and @start == old @start
-
-  // An unpinned opposite cancels, and takes no other crossing with it. Without one, none is lost.
-  spec before = old @crossings
-  claim every at in 0..before.size {
-    if before[at] == crossing and is_unpinned(before, at, before.size) {
-      @crossings == before[..at] + before[at + 1..]
-    }
-  }
-
-  claim @crossings == before + [crossing] or any at in 0..before.size {
-    before[at] == crossing and is_unpinned(before, at, before.size)
-  }
+  claim follows_canceling_rule(old @crossings, crossing, @crossings)
 
   if @find_opposite(crossing) is some(at) {
     proof unpinned_slides_out(@start, @crossings, at)
