@@ -5,8 +5,75 @@ import ./commands
 import ./commentary
 import ./game { Beats, Game }
 import ./mode { Mode }
-import ./scorecard { Scorecard }
+import ./scorecard { Length, Scorecard }
 import ./session { Player }
+
+// Plays a match from a blank card, which gives its length and its first seed.
+pub fn play(blank: Scorecard, beats: Beats, home: Player, away: Player, edit input: io.Reader) {
+  proved require blank.entries.is_empty()
+
+  // What a dance gets: a seed, a tune and teams that depend only on how many came before it.
+  claim before session.play(seed, tune, red, blue, _, _) {
+    seed == next_seed(blank.first_seed) and tune == beats and (red, blue) == next_teams(home, away)
+  }
+
+  // When the match ends: as soon as it's complete or somebody stops it. Only a complete one has a
+  // winner or is a draw.
+  claim if succeeds { commentary.match_verdict called }
+  claim before session.play(_, _, _, _, mode, _) {
+    is_due_a_dance(blank.length, mode) and nobody_has_stopped()
+  }
+
+  claim before commentary.match_verdict(outcome) {
+    last commentary.totals(card) returned _
+      and (outcome != :unfinished) == is_complete(blank.length, card)
+      and if outcome == :unfinished { was_just_stopped() }
+  }
+
+  // Who wins: whoever a true card says. Nobody loses having had the last move less often.
+  claim before commentary.totals(card) { is_true_record(card) }
+  claim before commentary.match_verdict(outcome) {
+    last commentary.totals(card) returned _
+      and outcome == card.outcome()
+      and if outcome != :unfinished { has_finished_round() }
+  }
+
+  // Only reading can fail, and two computers never read.
+  claim fails == io.Reader.read_line failed _
+  claim if home != :human and away != :human { io.Reader.read_line never called }
+
+  // Beyond what could crash a single game, a total could pass the largest Int.
+  claim never panics except [
+    "deep recursion",
+    braid.tiers,
+    braid.draw_side,
+    braid.draw_tier,
+    braid.place_of,
+    Scorecard.record,
+  ]
+
+  var card = copy blank
+  loop {
+    invariant card.length == blank.length and card.first_seed == blank.first_seed
+    invariant card.entries.size == session.play.calls.size and is_true_record(card)
+    invariant not card.is_finished() and nobody_has_stopped() and io.Reader.read_line never failed
+
+    Console.print("\n{commentary.heading(card)}")
+    (red, blue) = if card.leg().home == :red { (home, away) } else { (away, home) }
+    dance = session.play(card.seed(), beats, red, blue, :in_match(card), edit input)
+    if not dance.is_over() { break }
+    card.record(dance)
+    if card.is_finished() { break }
+
+    Console.print("\n{commentary.card_line(card.entries[card.entries.size - 1])}")
+    Console.print(commentary.totals(card))
+    if (home == :human or away == :human) and not ask_to_go_on(dance, card, edit input) { break }
+  }
+
+  Console.print("")
+  session.print_lines(commentary.whole_card(card))
+  Console.print(commentary.match_verdict(card.outcome()))
+}
 
 // Asks until a blank line is typed. Returns false if the players quit or the input ends.
 fn ask_to_go_on(ended: Game, card: Scorecard, edit input: io.Reader) -> Bool {
@@ -44,6 +111,57 @@ fn ask_to_go_on(ended: Game, card: Scorecard, edit input: io.Reader) -> Bool {
   }
 }
 
+// The rest of this file defines the terms of `play`'s claims. They go by the dances that were
+// really played, which are the calls of `session.play`, and not by the card's own count.
+
+// Each round has the next seed, and after the largest comes 0.
+spec fn next_seed(first_seed: Int) -> Int {
+  counted = first_seed + session.play.calls.size / 2
+  if counted < 1 << 63 { counted } else { counted - (1 << 63) }
+}
+
+// Who is Red and who is Blue in the next dance.
+spec fn next_teams(home: Player, away: Player) -> (Player, Player) {
+  if session.play.calls.size % 2 == 0 { (home, away) } else { (away, home) }
+}
+
+// There's no dance after the last round, and no round begins once the points have been reached.
+spec fn is_due_a_dance(length: Length, mode: Mode) -> Bool {
+  danced = session.play.calls.size
+  match length {
+    :over(rounds) => danced < 2 * rounds
+    :to(points) => danced % 2 == 1
+      or (mode is :in_match(card) and is_true_record(card) and not has_reached(card, points))
+  }
+}
+
+// Every dance of every round was finished, or a round was finished with a total that's high enough.
+spec fn is_complete(length: Length, card: Scorecard) -> Bool {
+  has_finished_round() and match length {
+    :over(rounds) => session.play.calls.size == 2 * rounds
+    :to(points) => has_reached(card, points)
+  }
+}
+
+// Every ring that was dealt has been danced to the end both ways, and there was at least one.
+spec fn has_finished_round() -> Bool {
+  danced = session.play.calls.size
+  danced > 0 and danced % 2 == 0 and every session.play returned dance { dance.is_over() }
+}
+
+spec fn has_reached(card: Scorecard, points: Int) -> Bool {
+  card.home_total >= points or card.away_total >= points
+}
+
+spec fn nobody_has_stopped() -> Bool {
+  ask_to_go_on never returned false and every session.play returned dance { dance.is_over() }
+}
+
+// A person quit, or the input ended, in a dance or between two.
+spec fn was_just_stopped() -> Bool {
+  last session.ask_for_move returned none or last ask_to_go_on returned false
+}
+
 // The card has just the dances that were finished, and gives each player the points of their team.
 spec fn is_true_record(card: Scorecard) -> Bool {
   dances = session.play.calls
@@ -57,115 +175,4 @@ spec fn is_true_record(card: Scorecard) -> Bool {
         and entry.home == dance.weave.score(if at % 2 == 0 { :red } else { :blue })
         and entry.away == dance.weave.score(if at % 2 == 0 { :blue } else { :red })
     }
-}
-
-// Every ring that was dealt has been danced to the end both ways, and there was at least one.
-spec fn has_finished_round() -> Bool {
-  danced = session.play.calls.size
-  danced > 0 and danced % 2 == 0 and every session.play returned dance { dance.is_over() }
-}
-
-spec fn has_reached(card: Scorecard, points: Int) -> Bool {
-  card.home_total >= points or card.away_total >= points
-}
-
-// Plays the match that a blank card gives the length and the first seed of.
-pub fn play(blank: Scorecard, beats: Beats, home: Player, away: Player, edit input: io.Reader) {
-  proved require blank.entries.is_empty()
-
-  spec length = blank.length
-  spec first_seed = blank.first_seed
-
-  // A dance's seed, tune and teams depend only on how many dances came before it.
-  claim before session.play(seed, tune, red, blue, _, _) {
-    danced = session.play.calls.size
-    counted = first_seed + danced / 2
-    (if length is :over(rounds) { danced < 2 * rounds })
-      and seed == (if counted < 1 << 63 { counted } else { counted - (1 << 63) })
-      and tune == beats
-      and (red, blue) == if danced % 2 == 0 { (home, away) } else { (away, home) }
-  }
-
-  claim before commentary.totals(card) { is_true_record(card) }
-
-  // Over rounds, there's a winner or a draw exactly when every dance of every round was finished.
-  claim before commentary.match_verdict(outcome) {
-    if length is :over(rounds) {
-      (outcome != :unfinished)
-        == (session.play.calls.size == 2 * rounds
-          and every session.play returned dance { dance.is_over() })
-    }
-  }
-
-  // To some points, it's exactly when a round was finished and the card has a total that high.
-  claim before commentary.match_verdict(outcome) {
-    if length is :to(points) {
-      last commentary.totals(card) returned _
-        and (outcome != :unfinished) == (has_finished_round() and has_reached(card, points))
-    }
-  }
-
-  // No round begins once the points have been reached.
-  claim before session.play(_, _, _, _, mode, _) {
-    if length is :to(points) and session.play.calls.size % 2 == 0 {
-      mode is :in_match(so_far) and is_true_record(so_far) and not has_reached(so_far, points)
-    }
-  }
-
-  // Whatever ends a match, nobody loses it having had the last move less often than their rival.
-  claim before commentary.match_verdict(outcome) {
-    if outcome != :unfinished { has_finished_round() }
-  }
-
-  claim before commentary.match_verdict(outcome) {
-    last commentary.totals(card) returned _ and outcome == card.outcome()
-  }
-
-  // Only a person can stop a match, and no dance follows that.
-  claim before commentary.match_verdict(outcome) {
-    if outcome == :unfinished {
-      last session.ask_for_move returned none or last ask_to_go_on returned false
-    }
-  }
-
-  claim before session.play(_, _, _, _, _, _) {
-    ask_to_go_on never returned false and every session.play returned dance { dance.is_over() }
-  }
-
-  claim if succeeds { commentary.match_verdict called }
-  claim fails == io.Reader.read_line failed _
-  claim if home != :human and away != :human { io.Reader.read_line never called }
-
-  // Beyond what could crash a single game, a total could pass the largest Int.
-  claim never panics except [
-    "deep recursion",
-    braid.tiers,
-    braid.draw_side,
-    braid.draw_tier,
-    braid.place_of,
-    Scorecard.record,
-  ]
-
-  var card = copy blank
-  loop {
-    invariant card.length == length and card.first_seed == first_seed and not card.is_finished()
-    invariant card.entries.size == session.play.calls.size and is_true_record(card)
-    invariant every session.play returned dance { dance.is_over() }
-    invariant ask_to_go_on never returned false and io.Reader.read_line never failed
-
-    Console.print("\n{commentary.heading(card)}")
-    (red, blue) = if card.leg().home == :red { (home, away) } else { (away, home) }
-    dance = session.play(card.seed(), beats, red, blue, :in_match(card), edit input)
-    if not dance.is_over() { break }
-    card.record(dance)
-    if card.is_finished() { break }
-
-    Console.print("\n{commentary.card_line(card.entries[card.entries.size - 1])}")
-    Console.print(commentary.totals(card))
-    if (home == :human or away == :human) and not ask_to_go_on(dance, card, edit input) { break }
-  }
-
-  Console.print("")
-  session.print_lines(commentary.whole_card(card))
-  Console.print(commentary.match_verdict(card.outcome()))
 }
