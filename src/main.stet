@@ -1,6 +1,7 @@
 // The command line of Over and Under the Maypole.
 import cli
 import io
+import ./braid
 import ./commands
 import ./game { Beats }
 import ./match_session
@@ -64,6 +65,18 @@ fn print_opening(options: Options, seed: Int, mode: Mode) {
 fn play(options: Options, seed: Int) {
   claim (match_session.play called) == (options.rounds is not none or options.points is not none)
   claim fails == io.Reader.read_line failed _
+
+  // Only drawing the braid could crash, or in a match, a total that passes the largest Int. The
+  // search goes no deeper than its level's lookahead.
+  claim never uses Scorecard.record except [match_session.play]
+  claim never panics except [
+    "deep recursion",
+    braid.tiers,
+    braid.draw_side,
+    braid.draw_tier,
+    braid.place_of,
+    Scorecard.record,
+  ]
 
   Options { red, blue, beats, .. } = options
   var input = io.stdin()

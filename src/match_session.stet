@@ -1,6 +1,5 @@
 // Plays a match on standard input and output, one dance after another.
 import io
-import ./braid
 import ./commands
 import ./commentary
 import ./game { Beats, Game }
@@ -41,16 +40,6 @@ pub fn play(blank: Scorecard, beats: Beats, home: Player, away: Player, edit inp
   // Only reading can fail, and two computers never read.
   claim fails == io.Reader.read_line failed _
   claim if home != :human and away != :human { io.Reader.read_line never called }
-
-  // Beyond what could crash a single game, a total could pass the largest Int.
-  claim never panics except [
-    "deep recursion",
-    braid.tiers,
-    braid.draw_side,
-    braid.draw_tier,
-    braid.place_of,
-    Scorecard.record,
-  ]
 
   var card = copy blank
   loop {

@@ -1,7 +1,6 @@
 // Plays one game on standard input and output.
 import io
 import random
-import ./braid
 import ./commands { Command }
 import ./commentary
 import ./computer { Level }
@@ -138,15 +137,6 @@ fn play_from(
   claim if succeeds {
     last commentary.ending(counted) returned _ and identical(counted, result)
   }
-
-  // Only drawing the braid could crash. The search goes no deeper than its level's lookahead.
-  claim never panics except [
-    "deep recursion",
-    braid.tiers,
-    braid.draw_side,
-    braid.draw_tier,
-    braid.place_of,
-  ]
 
   // A failure to read isn't taken for the end of the input, and nothing else fails.
   claim fails == io.Reader.read_line failed _
