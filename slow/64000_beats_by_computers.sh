@@ -1,6 +1,13 @@
 #!/bin/sh
 # Times tunes of 64,000 beats between easy and steady computers, which takes about two minutes.
 # After `stet build`, run it as: PROGRAM=tmp/main slow/64000_beats_by_computers.sh
+#
+# These are the longest times that were measured, over the seeds from 1 to 20:
+#
+#   Players                            16,000 beats  64,000 beats
+#   two easy computers                        0.3 s         4.5 s
+#   easy and steady, either way round         1.2 s         7.2 s
+#   two steady computers                      2.4 s        14.5 s
 set -eu
 . "$(dirname "$0")/../test/helpers.sh"
 

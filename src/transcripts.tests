@@ -1,4 +1,4 @@
-// Compares all that a few games print, byte for byte, with the files in transcripts/.
+// Compares all that a few games print, byte for byte, with transcripts/ and README.md.
 import server/scenarios { run_command }
 import ./tool { with_tool }
 
@@ -8,6 +8,7 @@ const twist_behind_pole: [u8] = embed "transcripts/twist_behind_pole.txt"
 const deep_hint: [u8] = embed "transcripts/deep_hint.txt"
 const negative_seed: [u8] = embed "transcripts/negative_seed.txt"
 const sharp_blue: [u8] = embed "transcripts/sharp_blue.txt"
+const readme: [u8] = embed "../README.md"
 
 fn expect_transcript(expected: [u8], arguments: Str, input: Str = "") {
   with_tool(() => {
@@ -42,4 +43,14 @@ test "a match from seed -1 plays its second round from seed 0" with scenarios {
 
 test "the sharp computer beats the easy one from seed 5" with scenarios {
   expect_transcript(sharp_blue, "--red easy --blue sharp --seed 5 --beats 6")
+}
+
+test "the short game in README.md runs just as it's shown" with scenarios {
+  // Its command, the lines to type and what's printed are the only blocks that have fences.
+  [_, command, _, typed, _, printed, _] = readme.utf8_lossy().split_text("```").list() else {
+    panic("README.md should have three fenced blocks")
+  }
+
+  arguments = command.trim_prefix("sh\ntmp/main ").trim()
+  expect_transcript(printed.trim_prefix("text\n"), arguments, typed.trim_prefix("text\n"))
 }
